@@ -1,0 +1,19 @@
+# Notes
+
+## Open questions about the spec
+- **Which trainer's files?** The spec names no format. The scorer reads LightGBM's text format,
+  because those files carry their own monotone constraints.
+- **May one tree make up for another?** A refusal has to name a tree and a split, so each tree has
+  to be monotone by itself. A model whose trees fall and rise in ways that cancel out is refused.
+- **What is the default direction of a split that never saw a missing value in training?** LightGBM
+  ignores such a split's `default_left` flag and sends a missing value the way that 0 goes. The
+  scorer takes that way as the split's default direction, so that it scores as the trainer does.
+
+## Rules that must always hold
+1. A model that breaks a declared constraint is never used for a prediction. Raising an increasing
+   feature never lowers a score, and nor does lowering a decreasing one.
+2. A refusal for a broken constraint names a tree, a split and a feature that really break it.
+3. A batch gives the same scores as scoring each row alone.
+4. A missing feature always follows its split's default direction.
+5. Every split that the server reads refers to a feature within the model's declared width.
+6. When the library crashes, the loaded models survive, and score just as they did before.
