@@ -1,0 +1,49 @@
+//! The Rust side of library.stet.
+
+// stet writes this module, which has the types of library.stet.
+mod stet;
+
+use std::sync::OnceLock;
+
+pub struct Ensemble {
+    file: Vec<u8>,
+    parsed: OnceLock<Result<trees::Ensemble, String>>,
+}
+
+impl Ensemble {
+    pub fn open(file: &[u8]) -> Ensemble {
+        Ensemble { file: file.to_vec(), parsed: OnceLock::new() }
+    }
+
+    pub fn forest(&self) -> Result<stet::Forest, Box<dyn std::error::Error>> {
+        let ensemble = self.parsed()?;
+        Ok(stet::Forest {
+            features: ensemble.features.iter().map(export_feature).collect(),
+            trees: ensemble.trees.iter().map(export_tree).collect(),
+        })
+    }
+
+    fn parsed(&self) -> Result<&trees::Ensemble, &str> {
+        let parsed = self.parsed.get_or_init(|| trees::lightgbm::parse(&self.file));
+        parsed.as_ref().map_err(String::as_str)
+    }
+}
+
+fn export_feature(feature: &trees::Feature) -> stet::Feature {
+    let constraint = match feature.constraint {
+        trees::Constraint::Increasing => stet::Constraint::Increasing,
+        trees::Constraint::Decreasing => stet::Constraint::Decreasing,
+        trees::Constraint::Free => stet::Constraint::Free,
+    };
+    stet::Feature { name: feature.name.clone(), constraint }
+}
+
+fn export_tree(tree: &trees::Tree) -> stet::Tree {
+    let export = |node: &trees::Node| match *node {
+        trees::Node::Leaf(value) => stet::Node::Leaf(value),
+        trees::Node::Split(trees::Split { feature, threshold, missing_goes_left, left, right }) => {
+            stet::Node::Split(stet::Split { feature, threshold, missing_goes_left, left, right })
+        }
+    };
+    stet::Tree { nodes: tree.nodes.iter().map(export).collect() }
+}

@@ -1,0 +1,15 @@
+// The Rust tree library in trees/, which runs in a process of its own. library.rs answers the port.
+import glue
+import ./forest { Forest }
+
+// An ensemble that the library holds.
+pub foreign type Ensemble
+
+pub port Library {
+  // Hands a model's file to the library, which only reads it when it's first used.
+  Ensemble.open(file: [u8]) within forever -> Ensemble
+
+  // Returns the ensemble's trees, or what's wrong with its file.
+  Ensemble.forest(self) readonly within forever -> ok(Forest) | failed(glue.LibraryError)
+    guarded claim if result is :ok(found) { found.is_well_formed() }
+}

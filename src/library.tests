@@ -1,0 +1,96 @@
+import ./forest { Feature, Split }
+
+const credit: [u8] = embed "../examples/credit.txt"
+
+fn forest_in(file: [u8]) -> Forest {
+  :ok(ensemble) = Ensemble.open(file) else panic("the library didn't answer")
+  match ensemble.forest() {
+    :ok(found) => found
+    :failed(e) => fail e
+    else => panic("the library didn't answer")
+  }
+}
+
+// What the library says about the example once `before` is replaced by `after`.
+fn complaint(before: Str, after: Str) -> Text {
+  _ = forest_in(credit.replace(before, after)) catch e { return e.message }
+  "none"
+}
+
+test "a model's features and trees are read" {
+  found = forest_in(credit)
+  expect found.features == [
+    Feature { name: "income", constraint: :increasing },
+    Feature { name: "debt", constraint: :decreasing },
+    Feature { name: "age", constraint: :free },
+  ]
+  expect found.trees.size == 2
+  expect found.trees[0].nodes == [
+    :split(Split { feature: 0, threshold: 40000.0, missing_goes_left: true, left: 2, right: 1 }),
+    :split(Split { feature: 1, threshold: 15000.0, missing_goes_left: false, left: 3, right: 4 }),
+    :leaf(580.0),
+    :leaf(720.0),
+    :leaf(640.0),
+  ]
+  expect forest_in(credit.replace("\n", "\r\n")) == found
+}
+
+test "a split that was trained with no missing values defaults to the way that 0 goes" {
+  (threshold, goes_left) = each(("25.5", true), ("0", true), ("-1", false))
+  root = forest_in(credit.replace("25.5", threshold)).trees[1].nodes[0]
+  expect root is :split(split) and split.missing_goes_left == goes_left
+}
+
+test "a split outside the declared width is refused" {
+  expect complaint("split_feature=0 1", "split_feature=0 3")
+    == "tree 0: split 1: feature 3 is outside the model's width of 3"
+  expect complaint("split_feature=0 1", "split_feature=-1 1") == "tree 0: split_feature can't be -1"
+}
+
+test "numbers that can't be compared or added are refused" {
+  expect complaint("21.25", each("nan", "inf", "1e999")) == "tree 1: leaf 2: its value isn't finite"
+  expect complaint("25.5", "nan") == "tree 1: split 0: its threshold isn't a number"
+}
+
+test "nodes that don't form a tree are refused" {
+  child = each("0", "2", "-1", "-4", "-2147483648")
+  expect complaint("right_child=1", "right_child={child}")
+    == "tree 0: split 0: {child} can't be its child"
+  expect complaint("num_leaves=3", "num_leaves=0") == "tree 0: num_leaves can't be 0"
+  expect complaint("num_leaves=3", "num_leaves=99999999999")
+    == "tree 0: leaf_value has 3 values, but needs 99999999999"
+}
+
+test "a file with a part missing is refused" {
+  expect complaint("end of trees", "") == "the file stops before 'end of trees'"
+  expect complaint("Tree=1", "Tree=2") == "expected Tree=1, but found Tree=2"
+  expect complaint("tree\n", "") == "the file isn't a LightGBM text model"
+}
+
+test "no declared constraint is overlooked" {
+  declared = "monotone_constraints=1 -1 0"
+  expect complaint(declared, "monotone_constraints=1 -1")
+    == "monotone_constraints has 2 values, but needs 3"
+  expect complaint(declared, "monotone_constraints=2 -1 0") == "monotone_constraints can't be 2"
+  expect complaint(declared, "monotone=1 -1 0") == "monotone isn't supported"
+  expect complaint(declared, "{declared}\n{declared}") == "monotone_constraints is given twice"
+  expect complaint(declared, each("", "monotone_constraints=1 1 0"))
+    == "monotone_constraints differs in the header and the parameters"
+}
+
+test "kinds of model that would be scored wrongly are refused" {
+  expect complaint("num_class=1", "num_class=3") == "a model with several outputs isn't supported"
+  expect complaint("label_index=0", "average_output") == "average_output isn't supported"
+  expect complaint("v4", "v2") == "only versions v3 and v4 are supported"
+  expect complaint("is_linear=0", "is_linear=1") == "tree 0: linear leaves aren't supported"
+  expect complaint("=10 8", "=10 9") == "tree 0: split 1: categorical splits aren't supported"
+  expect complaint("=10 8", "=6 8") == "tree 0: split 0: zero_as_missing isn't supported"
+}
+
+test "a damaged file is read or refused, and panics nothing" (position: u16, new_byte: u8?) {
+  var file = copy credit
+  at = Int(position) % file.size
+  if new_byte is some(byte) { file[at] = byte } else { file.truncate(at) }
+  found = forest_in(file) catch _ { return }
+  expect found.is_well_formed()
+}

@@ -1,0 +1,195 @@
+//! Reads the text that LightGBM's `save_model` writes.
+
+use crate::{Constraint, Ensemble, Feature, Node, Split, Tree};
+use std::collections::BTreeMap;
+use std::str::FromStr;
+
+/// Any other header field is refused, since it could change the score or hide a constraint.
+const HEADER_FIELDS: [&str; 10] = [
+    "version",
+    "num_class",
+    "num_tree_per_iteration",
+    "label_index",
+    "max_feature_idx",
+    "objective",
+    "feature_names",
+    "monotone_constraints",
+    "feature_infos",
+    "tree_sizes",
+];
+
+/// Returns the ensemble, or says what's wrong with the file.
+pub fn parse(file: &[u8]) -> Result<Ensemble, String> {
+    let text = std::str::from_utf8(file).map_err(|_| "the file isn't UTF-8")?;
+    let lines: Vec<&str> = text.lines().filter(|line| !line.is_empty()).collect();
+    if lines.first() != Some(&"tree") {
+        return Err("the file isn't a LightGBM text model".into());
+    }
+    let end = lines.iter().position(|line| *line == "end of trees");
+    let (body, trailer) = lines.split_at(end.ok_or("the file stops before 'end of trees'")?);
+
+    // The header and each tree make one section, whose first line is its title.
+    let sections: Vec<&[&str]> = body.chunk_by(|_, next| !next.starts_with("Tree=")).collect();
+    let features = parse_header(&sections[0][1..])?;
+    check_training_constraints(trailer, &features)?;
+
+    let mut trees = Vec::new();
+    for (number, section) in sections[1..].iter().enumerate() {
+        if section[0] != format!("Tree={number}") {
+            return Err(format!("expected Tree={number}, but found {}", section[0]));
+        }
+        let tree = parse_tree(&section[1..], features.len());
+        trees.push(tree.map_err(|why| format!("tree {number}: {why}"))?);
+    }
+    Ok(Ensemble { features, trees })
+}
+
+/// The `name=value` lines of one section.
+struct Fields<'a>(BTreeMap<&'a str, &'a str>);
+
+impl<'a> Fields<'a> {
+    fn new(lines: &[&'a str]) -> Result<Self, String> {
+        let mut fields = BTreeMap::new();
+        for line in lines {
+            let (name, value) = line.split_once('=').unwrap_or((line, ""));
+            if fields.insert(name, value).is_some() {
+                return Err(format!("{name} is given twice"));
+            }
+        }
+        Ok(Fields(fields))
+    }
+
+    fn get(&self, name: &str) -> Option<&'a str> {
+        self.0.get(name).copied()
+    }
+
+    /// Reads exactly `count` values. An empty list may be left out.
+    fn list<T: FromStr>(&self, name: &str, count: usize) -> Result<Vec<T>, String> {
+        let words: Vec<&str> = self.get(name).unwrap_or("").split_ascii_whitespace().collect();
+        if words.len() != count {
+            return Err(format!("{name} has {} values, but needs {count}", words.len()));
+        }
+        let parse = |word: &&str| word.parse().map_err(|_| format!("{name} can't be {word}"));
+        words.iter().map(parse).collect()
+    }
+
+    fn one<T: FromStr>(&self, name: &str) -> Result<T, String> {
+        Ok(self.list(name, 1)?.remove(0))
+    }
+}
+
+fn parse_header(lines: &[&str]) -> Result<Vec<Feature>, String> {
+    let fields = Fields::new(lines)?;
+    if let Some(name) = fields.0.keys().find(|name| !HEADER_FIELDS.contains(name)) {
+        return Err(format!("{name} isn't supported"));
+    }
+    if !matches!(fields.get("version"), Some("v3" | "v4")) {
+        return Err("only versions v3 and v4 are supported".into());
+    }
+    if fields.one::<u32>("num_class")? != 1 || fields.one::<u32>("num_tree_per_iteration")? != 1 {
+        return Err("a model with several outputs isn't supported".into());
+    }
+
+    let width = fields.one::<u32>("max_feature_idx")? as usize + 1;
+    let names: Vec<String> = fields.list("feature_names", width)?;
+    let constraints = match fields.get("monotone_constraints") {
+        Some(_) => fields.list("monotone_constraints", width)?,
+        None => vec![Constraint::Free; width],
+    };
+    let features = names.into_iter().zip(constraints);
+    Ok(features.map(|(name, constraint)| Feature { name, constraint }).collect())
+}
+
+impl FromStr for Constraint {
+    type Err = ();
+
+    fn from_str(word: &str) -> Result<Self, ()> {
+        match word {
+            "1" => Ok(Constraint::Increasing),
+            "-1" => Ok(Constraint::Decreasing),
+            "0" => Ok(Constraint::Free),
+            _ => Err(()),
+        }
+    }
+}
+
+/// The training parameters after the trees repeat the constraints. One that's declared there and
+/// not in the header would go unchecked.
+fn check_training_constraints(trailer: &[&str], features: &[Feature]) -> Result<(), String> {
+    for list in trailer.iter().filter_map(|line| line.strip_prefix("[monotone_constraints:")) {
+        let words = list.split([' ', ',', ']']).filter(|word| !word.is_empty());
+        for (index, word) in words.enumerate() {
+            let declared = features.get(index).map_or(Constraint::Free, |it| it.constraint);
+            if word != "0" && word.parse() != Ok(declared) {
+                return Err("monotone_constraints differs in the header and the parameters".into());
+            }
+        }
+    }
+    Ok(())
+}
+
+fn parse_tree(lines: &[&str], width: usize) -> Result<Tree, String> {
+    let fields = Fields::new(lines)?;
+    if fields.get("is_linear").is_some_and(|flag| flag != "0") {
+        return Err("linear leaves aren't supported".into());
+    }
+
+    let leaf_count: usize = fields.one("num_leaves")?;
+    let split_count = leaf_count.checked_sub(1).ok_or("num_leaves can't be 0")?;
+    let values: Vec<f64> = fields.list("leaf_value", leaf_count)?;
+    let features: Vec<usize> = fields.list("split_feature", split_count)?;
+    let thresholds: Vec<f64> = fields.list("threshold", split_count)?;
+    let decision_types: Vec<u8> = fields.list("decision_type", split_count)?;
+    let lefts: Vec<i32> = fields.list("left_child", split_count)?;
+    let rights: Vec<i32> = fields.list("right_child", split_count)?;
+
+    // Each node but the root gets exactly one parent, which comes before it, so they form a tree.
+    let mut has_parent = vec![false; split_count + leaf_count];
+    let mut adopt = |parent: usize, child: i32| {
+        let node = match usize::try_from(child) {
+            Ok(split) => (parent < split && split < split_count).then_some(split),
+            Err(_) => Some(split_count + !child as usize), // Leaf 0 is written as -1, and so on.
+        };
+        let node = node.filter(|&node| has_parent.get(node) == Some(&false));
+        let node = node.ok_or(format!("{child} can't be its child"))?;
+        has_parent[node] = true;
+        Ok::<usize, String>(node)
+    };
+    let mut read_split = |at: usize| {
+        let (feature, threshold) = (features[at], thresholds[at]);
+        if feature >= width {
+            return Err(format!("feature {feature} is outside the model's width of {width}"));
+        }
+        if threshold.is_nan() {
+            return Err("its threshold isn't a number".into());
+        }
+        let missing_goes_left = missing_goes_left(decision_types[at], threshold)?;
+        let (left, right) = (adopt(at, lefts[at])?, adopt(at, rights[at])?);
+        Ok(Split { feature, threshold, missing_goes_left, left, right })
+    };
+
+    let mut nodes = Vec::new();
+    for at in 0..split_count {
+        nodes.push(Node::Split(read_split(at).map_err(|why| format!("split {at}: {why}"))?));
+    }
+    for (at, value) in values.into_iter().enumerate() {
+        if !value.is_finite() {
+            return Err(format!("leaf {at}: its value isn't finite"));
+        }
+        nodes.push(Node::Leaf(value));
+    }
+    Ok(Tree { nodes })
+}
+
+/// In a decision type, bit 0 marks a categorical split and bit 1 is `default_left`. The next two
+/// bits say what counted as missing in training: nothing (0), zero (1) or NaN (2).
+fn missing_goes_left(decision_type: u8, threshold: f64) -> Result<bool, String> {
+    match decision_type {
+        8 => Ok(false),
+        10 => Ok(true),
+        0 | 2 => Ok(0.0 <= threshold), // LightGBM scores a missing value as 0 at such a split.
+        4 | 6 => Err("zero_as_missing isn't supported".into()),
+        1 | 3 | 5 | 7 | 9 | 11 => Err("categorical splits aren't supported".into()),
+        _ => Err(format!("decision_type can't be {decision_type}")),
+    }
+}
