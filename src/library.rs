@@ -23,6 +23,10 @@ impl Ensemble {
         })
     }
 
+    pub fn predict(&self, cells: &[f64]) -> Vec<f64> {
+        self.parsed().expect("only a model that was read is scored").predict(cells)
+    }
+
     fn parsed(&self) -> Result<&trees::Ensemble, &str> {
         let parsed = self.parsed.get_or_init(|| trees::lightgbm::parse(&self.file));
         parsed.as_ref().map_err(String::as_str)

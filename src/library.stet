@@ -12,4 +12,8 @@ pub port Library {
   // Returns the ensemble's trees, or what's wrong with its file.
   Ensemble.forest(self) readonly within forever -> ok(Forest) | failed(glue.LibraryError)
     guarded claim if result is :ok(found) { found.is_well_formed() }
+
+  // Scores the rows that lie end to end in `cells`, where NaN is a missing value.
+  Ensemble.predict(self, cells: [F64]) readonly within forever -> List<F64>
+    guarded claim if result is :ok(scores) { scores.all(score => score.is_finite()) }
 }

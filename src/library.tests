@@ -1,10 +1,21 @@
+import random
 import ./forest { Feature, Split }
+import ./sketches
 
 const credit: [u8] = embed "../examples/credit.txt"
 
-fn forest_in(file: [u8]) -> Forest {
+fn opened(file: [u8]) -> Ensemble {
   :ok(ensemble) = Ensemble.open(file) else panic("the library didn't answer")
-  match ensemble.forest() {
+  ensemble
+}
+
+fn Ensemble.scores(self, cells: [F64]) -> List<F64> {
+  :ok(scores) = @predict(cells) else panic("the library didn't answer")
+  scores
+}
+
+fn forest_in(file: [u8]) -> Forest {
+  match opened(file).forest() {
     :ok(found) => found
     :failed(e) => fail e
     else => panic("the library didn't answer")
@@ -50,6 +61,9 @@ test "a split outside the declared width is refused" {
 test "numbers that can't be compared or added are refused" {
   expect complaint("21.25", each("nan", "inf", "1e999")) == "tree 1: leaf 2: its value isn't finite"
   expect complaint("25.5", "nan") == "tree 1: split 0: its threshold isn't a number"
+  expect forest_in(
+    credit.replace("580", "-1e308").replace("-12.5", "-1e308")
+  ) fails glue.LibraryError { message: "the leaves are so large that a score could overflow" }
 }
 
 test "nodes that don't form a tree are refused" {
@@ -93,4 +107,24 @@ test "a damaged file is read or refused, and panics nothing" (position: u16, new
   if new_byte is some(byte) { file[at] = byte } else { file.truncate(at) }
   found = forest_in(file) catch _ { return }
   expect found.is_well_formed()
+}
+
+test "a value on the threshold goes left, and a missing one goes the default way" {
+  ensemble = opened(credit)
+  expect ensemble.scores([40000.0, 0.0, 30.0, 40000.01, 0.0, 30.0]) == [584.0, 724.0]
+  expect ensemble.scores([F64.nan(), 0.0, 30.0, 95000.0, F64.nan(), 30.0]) == [584.0, 661.25]
+  expect ensemble.scores([]) == []
+}
+
+test "a batch scores as each row does alone, and as a plain walk of the trees does" (seed: u32) {
+  var rng = random.new(seed), trees = List<sketches.Sketch>(), rows = sketches.all_rows()
+  for _ in 0..rng.below(8) { trees.push(sketches.random_tree(edit rng, 5)) }
+  rng.shuffle(edit rows)
+  rows.truncate(rng.below(rows.size + 1))
+
+  ensemble = opened(sketches.model_file([0, 0, 0], trees))
+  cells = rows.map(row => row.map(cell => cell else F64.nan()))
+  batch = ensemble.scores(cells.flat_map(row => row))
+  expect batch == cells.flat_map(row => ensemble.scores(row))
+  expect batch == rows.map(row => sketches.score(trees, row))
 }

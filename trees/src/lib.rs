@@ -1,6 +1,7 @@
 //! Gradient-boosted tree ensembles.
 
 pub mod lightgbm;
+mod predict;
 
 /// The way that a feature has to move for the score to be sure not to fall.
 #[derive(Clone, Copy, PartialEq)]

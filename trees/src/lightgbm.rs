@@ -41,7 +41,12 @@ pub fn parse(file: &[u8]) -> Result<Ensemble, String> {
         let tree = parse_tree(&section[1..], features.len());
         trees.push(tree.map_err(|why| format!("tree {number}: {why}"))?);
     }
-    Ok(Ensemble { features, trees })
+
+    let ensemble = Ensemble { features, trees };
+    if !ensemble.score_bound().is_finite() {
+        return Err("the leaves are so large that a score could overflow".into());
+    }
+    Ok(ensemble)
 }
 
 /// The `name=value` lines of one section.
