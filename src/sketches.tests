@@ -14,16 +14,17 @@ pub const levels = [-1.0, 0.0, 1.0, 1.5]
 pub data Test { feature: Size, threshold: F64, missing_goes_left: Bool = false }
 pub type Sketch = leaf(F64) | fork(Test, Sketch, Sketch)
 
+pub fn Test.sends_left(self, row: [F64?]) -> Bool {
+  if row[@feature] is some(cell) { cell <= @threshold } else { @missing_goes_left }
+}
+
 pub fn Sketch.value(self, row: [F64?]) -> F64 {
   match self {
     :leaf(value) => value
-    :fork(test, left, right) => {
-      goes_left = match row[test.feature] {
-        some(cell) => cell <= test.threshold
-        none => test.missing_goes_left
-      }
-
-      if goes_left { left.value(row) } else { right.value(row) }
+    :fork(test, left, right) => if test.sends_left(row) {
+      left.value(row)
+    } else {
+      right.value(row)
     }
   }
 }

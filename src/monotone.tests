@@ -1,0 +1,104 @@
+import random
+import ./library { Ensemble }
+import ./sketches { Sketch, Test }
+
+fn violation(constraints: [Int], trees: [Sketch]) -> Violation? {
+  :ok(ensemble) = Ensemble.open(sketches.model_file(constraints, trees)) else panic("not opened")
+  :ok(model) = ensemble.forest() else panic("not read")
+  verify(model) catch e { return e }
+  none
+}
+
+fn fork(feature: Size, threshold: F64, take left: Sketch, take right: Sketch) -> Sketch {
+  :fork(Test { feature, threshold }, left, right)
+}
+
+fn step(feature: Size, threshold: F64, left: F64, right: F64) -> Sketch {
+  fork(feature, threshold, :leaf(left), :leaf(right))
+}
+
+test "a step has to go the declared way, or be level" {
+  expect violation([1, -1, 0], [step(0, 0.0, 1.0, 2.0), step(1, 0.0, 2.0, 1.0)]) is none
+  expect violation([1, -1, 0], [step(each(0, 1), 0.0, 1.0, 1.0), step(2, 0.0, 2.0, 1.0)]) is none
+  expect violation([1, -1, 0], [:leaf(5.0), step(0, 0.0, 2.0, 1.0)])
+    == Violation { tree: 1, split: 0, feature: 0, before: 2.0, after: 1.0 }
+  expect violation([1, -1, 0], [fork(2, 0.0, :leaf(0.0), step(1, 0.0, 1.0, 2.0))])
+    == Violation { tree: 0, split: 1, feature: 1, before: 2.0, after: 1.0 }
+}
+
+test "the smallest fall is refused" {
+  expect violation([1, 0, 0], [step(0, 0.0, 1.0000000000000002, 1.0)]) is not none
+}
+
+test "leaves that no row can move between aren't compared" {
+  tree = fork(0, 0.0, step(1, 0.0, 1.0, 10.0), step(1, 0.0, 2.0, 11.0))
+  expect violation([1, 0, 0], [tree]) is none
+}
+
+test "a fall that only shows when another feature is missing is refused" {
+  after: Sketch =
+    :fork(Test { feature: 1, threshold: 0.0, missing_goes_left: true }, :leaf(2.0), :leaf(11.0))
+  expect violation([1, 0, 0], [fork(0, 0.0, step(1, 0.0, 1.0, 10.0), after)])
+    == Violation { tree: 0, split: 0, feature: 0, before: 10.0, after: 2.0 }
+}
+
+test "a split that only sets missing values apart breaks nothing" {
+  expect violation([1, 0, 0], [step(0, F64.infinity(), 2.0, 1.0)]) is none
+}
+
+test "a fall is refused even if another tree makes up for it" {
+  expect violation([1, 0, 0], [step(0, 0.0, 0.0, 9.0), step(0, 0.0, 1.0, 0.0)]) is not none
+}
+
+fn split_count(tree: Sketch) -> Size {
+  if tree is :fork(_, left, right) { 1 + split_count(left) + split_count(right) } else { 0 }
+}
+
+// The number of the split at which two rows go different ways. They have to reach different leaves.
+fn parting_split(tree: Sketch, a: [F64?], b: [F64?]) -> Size {
+  :fork(test, left, right) = tree else panic("the rows reach the same leaf")
+  if test.sends_left(a) != test.sends_left(b) { return 0 }
+  if test.sends_left(a) { return 1 + parting_split(left, a, b) }
+  1 + split_count(left) + parting_split(right, a, b)
+}
+
+// Finds every violation by trying each row with each better value of each feature.
+fn all_violations(constraints: [Int], number: Size, tree: Sketch) -> List<Violation> {
+  var found = List<Violation>()
+  for row in sketches.all_rows() {
+    for feature, sign in constraints {
+      from = row[feature] else continue
+      for to in sketches.levels.filter(level => (level - from) * F64(sign) > 0.0) {
+        var moved = copy row
+        moved[feature] = to
+        (before, after) = (tree.value(row), tree.value(moved))
+        if after >= before { continue }
+        found.push(Violation {
+          tree: number,
+          split: parting_split(tree, row, moved),
+          feature,
+          before,
+          after,
+        })
+      }
+    }
+  }
+
+  found
+}
+
+test "a model is refused exactly when a tree can fall, and the refusal names a real fall" (
+  seed: u32,
+) {
+  var rng = random.new(seed), trees = List<Sketch>(), expected = List<Violation>()
+  constraints = List.filled_by(sketches.width, _ => rng.below(3) - 1)
+  for number in 0..1 + rng.below(2) {
+    trees.push(sketches.random_tree(edit rng, 1 + rng.below(5)))
+    expected.append(all_violations(constraints, number, trees[number]))
+  }
+
+  match violation(constraints, trees) {
+    some(found) => expect expected.has(found)
+    none => expect expected == []
+  }
+}
