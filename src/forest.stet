@@ -28,3 +28,135 @@ pub fn is_well_formed(nodes: [Node], width: Size) -> Bool {
 pub fn Forest.is_well_formed(self) -> Bool {
   @trees.all(tree => is_well_formed(tree.nodes, @features.size))
 }
+
+// A row has a finite number for each feature, or NaN where it's missing.
+pub spec fn is_row(row: [F64], width: Int) -> Bool {
+  row.size == width and every cell in row { cell.is_finite() or cell.is_nan() }
+}
+
+pub spec fn goes_left(split: Split, cell: F64) -> Bool {
+  if cell.is_nan() { split.missing_goes_left } else { cell <= split.threshold }
+}
+
+// The value of the leaf that a row reaches from the node `at`. It's only 0 for lack of a leaf if
+// the tree isn't well formed, or the row is too short.
+pub spec fn value_from(nodes: [Node], at: Int, row: [F64]) -> F64 {
+  decreases nodes.size - at
+
+  if not (0 <= at < nodes.size) { return 0.0 }
+  match nodes[at] {
+    :leaf(value) => value
+    :split(split) => {
+      if split.feature >= row.size { return 0.0 }
+      next = if goes_left(split, row[split.feature]) { split.left } else { split.right }
+      if at < next < nodes.size { value_from(nodes, next, row) } else { 0.0 }
+    }
+  }
+}
+
+pub spec fn differs_only_in(row: [F64], other: [F64], feature: Int) -> Bool {
+  row.size == other.size
+    and every at in 0..row.size { at == feature or identical(row[at], other[at]) }
+}
+
+// Whether `better` is `row` with one feature changed in its declared direction.
+pub spec fn improves(features: [Feature], row: [F64], better: [F64], feature: Int) -> Bool {
+  0 <= feature < features.size
+    and row.size == features.size
+    and differs_only_in(row, better, feature)
+    and match features[feature].constraint {
+      :increasing => row[feature] <= better[feature]
+      :decreasing => row[feature] >= better[feature]
+      :free => false
+    }
+}
+
+pub spec fn is_better_row(features: [Feature], row: [F64], better: [F64], feature: Int) -> Bool {
+  is_row(row, features.size)
+    and is_row(better, features.size)
+    and improves(features, row, better, feature)
+}
+
+// A row's leaves, added up in floating point in the order that the library adds them.
+pub spec fn score(trees: [Tree], row: [F64]) -> F64 {
+  last = trees.last() else return 0.0
+  score(trees[..trees.size - 1], row) + value_from(last.nodes, 0, row)
+}
+
+// No row scores less for having a better value of a declared feature.
+pub spec fn is_monotone(model: Forest) -> Bool {
+  every row: List<F64>, better: List<F64>, feature: Int {
+    if is_better_row(model.features, row, better, feature) {
+      score(model.trees, row) <= score(model.trees, better)
+    }
+  }
+}
+
+pub spec fn tree_is_monotone(features: [Feature], nodes: [Node]) -> Bool {
+  every row: List<F64>, better: List<F64>, feature: Int {
+    if is_better_row(features, row, better, feature) {
+      value_from(nodes, 0, row) <= value_from(nodes, 0, better)
+    }
+  }
+}
+
+// Monotone trees have a monotone sum, however it rounds.
+pub proof fn sum_is_monotone(model: Forest) {
+  require model.is_well_formed()
+  require every tree in model.trees { tree_is_monotone(model.features, tree.nodes) }
+
+  claim is_monotone(model)
+
+  prove every row: List<F64>, better: List<F64>, feature: Int {
+    if is_better_row(model.features, row, better, feature) {
+      score(model.trees, row) <= score(model.trees, better)
+    }
+  } by {
+    if is_better_row(model.features, row, better, feature) {
+      sum_keeps_order(model.trees, model.features.size, row, better)
+    }
+  }
+}
+
+proof fn sum_keeps_order(trees: [Tree], width: Size, row: [F64], better: [F64]) {
+  require every tree in trees {
+    is_well_formed(tree.nodes, width)
+      and value_from(tree.nodes, 0, row) <= value_from(tree.nodes, 0, better)
+  }
+
+  claim score(trees, row) <= score(trees, better)
+
+  if trees.last() is some(last) {
+    earlier = trees[..trees.size - 1]
+    sum_keeps_order(earlier, width, row, better)
+    value_is_finite(last.nodes, width, 0, row)
+    value_is_finite(last.nodes, width, 0, better)
+    rounding_keeps_order(
+      score(earlier, row),
+      score(earlier, better),
+      value_from(last.nodes, 0, row),
+      value_from(last.nodes, 0, better),
+    )
+  }
+}
+
+proof fn value_is_finite(nodes: [Node], width: Size, at: Size, row: [F64]) {
+  require is_well_formed(nodes, width), at < nodes.size
+  decreases nodes.size - at
+
+  claim value_from(nodes, at, row).is_finite()
+
+  if nodes[at] is :split(split) {
+    value_is_finite(nodes, width, split.left, row)
+    value_is_finite(nodes, width, split.right, row)
+  }
+}
+
+proof fn rounding_keeps_order(total: F64, higher_total: F64, value: F64, higher_value: F64) {
+  require total <= higher_total, value <= higher_value, value.is_finite(), higher_value.is_finite()
+
+  claim total + value <= higher_total + higher_value
+
+  prove total + value <= higher_total + value by bits
+  prove higher_total + value <= higher_total + higher_value by bits
+}

@@ -4,7 +4,9 @@
 // the lower leaf. Those rows part at a split on the feature. So at each such split, the check
 // compares the leaves on one side with those on the other that the same row could move to.
 // Comparing every leaf with every other would refuse trees that are monotone.
-import ./forest { Feature, Forest, Node, Split }
+import ./forest {
+  Feature, Forest, Node, Split, differs_only_in, improves, is_well_formed, value_from,
+}
 
 // Moving `feature` across a split in its declared direction can take a tree from `before` down to
 // `after`.
@@ -14,23 +16,37 @@ pub data Violation { tree: Size, split: Size, feature: Size, before: F64, after:
 pub fn verify(model: Forest) {
   require model.is_well_formed()
 
+  claim if succeeds { forest.is_monotone(model) }
+
   var region = List.filled(model.features.size, Range.whole())
   for number, tree in model.trees {
+    invariant region.size == model.features.size
+    invariant every range in region { identical(range, Range.whole()) }
+    invariant every done in model.trees[..number] {
+      forest.tree_is_monotone(model.features, done.nodes)
+    }
+
     walk = Walk {
       number,
       features: model.features,
       nodes: tree.nodes,
-      bounds: bounds_of(tree.nodes),
+      bounds: bounds_of(tree.nodes, model.features.size),
     }
 
     walk.verify_subtree(0, edit region)
   }
+
+  proof forest.sum_is_monotone(model)
 }
 
 type Side = left | right
 
 fn child(split: Split, side: Side) -> Size {
   if side == :left { split.left } else { split.right }
+}
+
+spec fn is_number_on(side: Side, split: Split, cell: F64) -> Bool {
+  if side == :left { cell <= split.threshold } else { cell > split.threshold }
 }
 
 // The values that a feature can have on the way to a node. A *region* has a Range for each feature.
@@ -42,8 +58,22 @@ fn Range.whole() -> Range {
 
 fn Range.is_empty(self) -> Bool { not (@above < @up_to or @may_be_missing) }
 
+spec fn Range.has(self, cell: F64) -> Bool {
+  if cell.is_nan() { @may_be_missing } else { @above < cell <= @up_to }
+}
+
+spec fn is_in(region: [Range], row: [F64]) -> Bool {
+  row.size == region.size and every feature in 0..row.size { region[feature].has(row[feature]) }
+}
+
 // The values that a split sends to one side.
 fn Range.part(self, split: Split, side: Side) -> Range {
+  proved require not split.threshold.is_nan()
+
+  claim every cell: F64 {
+    if @has(cell) and forest.goes_left(split, cell) == (side == :left) { result.has(cell) }
+  }
+
   may_be_missing = @may_be_missing and split.missing_goes_left == (side == :left)
   match side {
     :left => Range { above: @above, up_to: min(@up_to, split.threshold), may_be_missing }
@@ -54,9 +84,29 @@ fn Range.part(self, split: Split, side: Side) -> Range {
 // The lowest and highest leaves below a node, whether or not a row can reach them.
 data Bounds { lowest: F64, highest: F64 }
 
-fn bounds_of(nodes: [Node]) -> List<Bounds> {
+// Whether a node's bounds cover its own value, or its children's bounds.
+spec fn covers(nodes: [Node], bounds: [Bounds], at: Int) -> Bool {
+  0 <= at < nodes.size and bounds.size == nodes.size and match nodes[at] {
+    :leaf(value) => bounds[at].lowest <= value <= bounds[at].highest
+    :split(split) => split.left < nodes.size
+      and split.right < nodes.size
+      and bounds[at].lowest <= bounds[split.left].lowest
+      and bounds[at].lowest <= bounds[split.right].lowest
+      and bounds[at].highest >= bounds[split.left].highest
+      and bounds[at].highest >= bounds[split.right].highest
+  }
+}
+
+fn bounds_of(nodes: [Node], width: Size) -> List<Bounds> {
+  proved require is_well_formed(nodes, width)
+
+  claim result.size == nodes.size and every at in 0..nodes.size { covers(nodes, result, at) }
+
   var bounds = List.filled(nodes.size, Bounds { lowest: 0.0, highest: 0.0 })
   for at in reverse 0..nodes.size {
+    invariant bounds.size == nodes.size
+    invariant every done in at..nodes.size { covers(nodes, bounds, done) }
+
     bounds[at] = match nodes[at] {
       :leaf(value) => Bounds { lowest: value, highest: value }
       :split(split) => Bounds {
@@ -72,6 +122,28 @@ fn bounds_of(nodes: [Node]) -> List<Bounds> {
 // One tree that's being checked. Each of its methods narrows the region as it descends, and has put
 // it back if it succeeds.
 type Walk { number: Size, features: [Feature], nodes: [Node], bounds: List<Bounds> }
+  claim is_well_formed(@nodes, @features.size)
+  claim @bounds.size == @nodes.size and every at in 0..@nodes.size { covers(@nodes, @bounds, at) }
+
+spec fn Walk.fits(self, at: Size, region: [Range]) -> Bool {
+  at < @nodes.size and region.size == @features.size
+}
+
+proof fn stays_in_bounds(walk: Walk, at: Size) {
+  require at < walk.nodes.size
+  decreases walk.nodes.size - at
+
+  claim every row: List<F64> {
+    if row.size == walk.features.size {
+      walk.bounds[at].lowest <= value_from(walk.nodes, at, row) <= walk.bounds[at].highest
+    }
+  }
+
+  if walk.nodes[at] is :split(split) {
+    stays_in_bounds(walk, split.left)
+    stays_in_bounds(walk, split.right)
+  }
+}
 
 // A move across a split, which gives `feature` a value in `range` and so takes a row to the node
 // `to`.
@@ -79,6 +151,19 @@ data Crossing { split: Size, feature: Size, range: Range, to: Size }
 
 // Checks every split from `at` down that a row of the region can reach.
 fn Walk.verify_subtree(self, at: Size, edit region: List<Range>) {
+  proved require @fits(at, region)
+
+  claim if succeeds { identical(region, old region) }
+  claim if succeeds {
+    every row: List<F64>, better: List<F64>, feature: Int {
+      if is_in(old region, row)
+          and is_in(old region, better)
+          and improves(@features, row, better, feature) {
+        value_from(@nodes, at, row) <= value_from(@nodes, at, better)
+      }
+    }
+  }
+
   :split(split) = @nodes[at] else return
   match @features[split.feature].constraint {
     :increasing => @verify_split(at, split, worse: :left, better: :right, edit region)
@@ -87,11 +172,10 @@ fn Walk.verify_subtree(self, at: Size, edit region: List<Range>) {
   }
 
   range = region[split.feature]
-  for side in Side.all {
-    region[split.feature] = range.part(split, side)
-    if not region[split.feature].is_empty() { @verify_subtree(child(split, side), edit region) }
-  }
-
+  region[split.feature] = range.part(split, :left)
+  if not region[split.feature].is_empty() { @verify_subtree(split.left, edit region) }
+  region[split.feature] = range.part(split, :right)
+  if not region[split.feature].is_empty() { @verify_subtree(split.right, edit region) }
   region[split.feature] = range
 }
 
@@ -104,6 +188,22 @@ fn Walk.verify_split(
   better: Side,
   edit region: List<Range>,
 ) {
+  proved require @fits(at, region) and identical(@nodes[at], :split(split))
+
+  claim if succeeds { identical(region, old region) }
+  claim if succeeds {
+    every row: List<F64>, moved: List<F64> {
+      if is_in(old region, row)
+          and is_in(old region, moved)
+          and differs_only_in(row, moved, split.feature)
+          and is_number_on(worse, split, row[split.feature])
+          and is_number_on(better, split, moved[split.feature]) {
+        value_from(@nodes, child(split, worse), row)
+          <= value_from(@nodes, child(split, better), moved)
+      }
+    }
+  }
+
   range = region[split.feature]
 
   // A missing value is neither higher nor lower than another, so it takes no part in a crossing.
@@ -120,6 +220,21 @@ fn Walk.verify_split(
 
 // Follows the region's rows from `at` to each leaf that they reach before the crossing.
 fn Walk.verify_crossing(self, at: Size, crossing: Crossing, edit region: List<Range>) {
+  proved require @fits(at, region) and crossing.to < @nodes.size and crossing.feature < region.size
+
+  claim if succeeds { identical(region, old region) }
+  claim if succeeds {
+    every row: List<F64>, moved: List<F64> {
+      if is_in(old region, row)
+          and differs_only_in(row, moved, crossing.feature)
+          and crossing.range.has(moved[crossing.feature]) {
+        value_from(@nodes, at, row) <= value_from(@nodes, crossing.to, moved)
+      }
+    }
+  }
+
+  proof stays_in_bounds(self, at)
+  proof stays_in_bounds(self, crossing.to)
   if @bounds[at].highest <= @bounds[crossing.to].lowest { return }
   match @nodes[at] {
     :leaf(before) => {
@@ -130,10 +245,14 @@ fn Walk.verify_crossing(self, at: Size, crossing: Crossing, edit region: List<Ra
     }
     :split(split) => {
       range = region[split.feature]
-      for side in Side.all {
-        region[split.feature] = range.part(split, side)
-        if region[split.feature].is_empty() { continue }
-        @verify_crossing(child(split, side), crossing, edit region)
+      region[split.feature] = range.part(split, :left)
+      if not region[split.feature].is_empty() {
+        @verify_crossing(split.left, crossing, edit region)
+      }
+
+      region[split.feature] = range.part(split, :right)
+      if not region[split.feature].is_empty() {
+        @verify_crossing(split.right, crossing, edit region)
       }
 
       region[split.feature] = range
@@ -143,6 +262,16 @@ fn Walk.verify_crossing(self, at: Size, crossing: Crossing, edit region: List<Ra
 
 // Checks that from `at`, no row of the region reaches a leaf that's lower than `before`.
 fn Walk.verify_floor(self, at: Size, before: F64, crossing: Crossing, edit region: List<Range>) {
+  proved require @fits(at, region)
+
+  claim if succeeds { identical(region, old region) }
+  claim if succeeds {
+    every row: List<F64> {
+      if is_in(old region, row) { before <= value_from(@nodes, at, row) }
+    }
+  }
+
+  proof stays_in_bounds(self, at)
   if before <= @bounds[at].lowest { return }
   match @nodes[at] {
     :leaf(after) => fail Violation {
@@ -154,10 +283,14 @@ fn Walk.verify_floor(self, at: Size, before: F64, crossing: Crossing, edit regio
     }
     :split(split) => {
       range = region[split.feature]
-      for side in Side.all {
-        region[split.feature] = range.part(split, side)
-        if region[split.feature].is_empty() { continue }
-        @verify_floor(child(split, side), before, crossing, edit region)
+      region[split.feature] = range.part(split, :left)
+      if not region[split.feature].is_empty() {
+        @verify_floor(split.left, before, crossing, edit region)
+      }
+
+      region[split.feature] = range.part(split, :right)
+      if not region[split.feature].is_empty() {
+        @verify_floor(split.right, before, crossing, edit region)
       }
 
       region[split.feature] = range
