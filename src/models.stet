@@ -1,0 +1,47 @@
+// Models that have passed the check. Only this module may call the library.
+import ./forest { Constraint, Forest }
+import ./library { Ensemble }
+import ./monotone
+
+pub type Model { ensemble: Ensemble, forest: Forest }
+  // There's no such thing as a Model that breaks a declared constraint.
+  claim forest.is_monotone(@forest)
+
+pub data Refusal { reason: Text }
+pub data LibraryDown {}
+
+// Fails with a Refusal if the file is damaged, or its model breaks a constraint.
+pub fn Model.load(file: [u8]) -> Model {
+  :ok(ensemble) = Ensemble.open(file) else fail LibraryDown {}
+  found = read_forest(ensemble)
+  monotone.verify(found) catch violation { fail Refusal { reason: explain(violation, found) } }
+  Model { ensemble, forest: found }
+}
+
+fn read_forest(ensemble: Ensemble) -> Forest {
+  match ensemble.forest() {
+    :ok(found) => found
+    :failed(e) => fail Refusal { reason: e.message }
+    :timed_out | :canceled | :malformed => fail LibraryDown {}
+  }
+}
+
+fn explain(violation: monotone.Violation, found: Forest) -> Text {
+  monotone.Violation { tree, split, feature, before, after } = violation
+  :split(node) = found.trees[tree].nodes[split] else panic("a violation is at a split")
+  declared = found.features[feature]
+  change = if declared.constraint == :increasing { "raising it above" } else { "lowering it to" }
+  "tree {tree}, split {split}, feature {feature} ({declared.name}): "
+    + "{change} {node.threshold} can lower the tree's output from {before} to {after}"
+}
+
+// Says which constraints were checked, so that it's plain if a file declares none.
+pub fn Model.summary(self) -> Text {
+  "{@forest.trees.size.with_noun("tree", "trees")}; {@list(:increasing)}; {@list(:decreasing)}"
+}
+
+fn Model.list(self, constraint: Constraint) -> Text {
+  features = @forest.features.filter(feature => feature.constraint == constraint)
+  if features.is_empty() { return "nothing {constraint.name}" }
+  "{constraint.name}: {features.map(feature => feature.name).join(", ")}"
+}
