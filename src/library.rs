@@ -23,8 +23,8 @@ impl Ensemble {
         })
     }
 
-    pub fn predict(&self, cells: &[f64]) -> Vec<f64> {
-        self.parsed().expect("only a model that was read is scored").predict(cells)
+    pub fn predict(&self, cells: &[f64], row_count: usize) -> Vec<f64> {
+        self.parsed().expect("only a model that was read is scored").predict(cells, row_count)
     }
 
     fn parsed(&self) -> Result<&trees::Ensemble, &str> {

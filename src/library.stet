@@ -14,6 +14,8 @@ pub port Library {
     guarded claim if result is :ok(found) { found.is_well_formed() }
 
   // Scores the rows that lie end to end in `cells`, where NaN is a missing value.
-  Ensemble.predict(self, cells: [F64]) readonly within forever -> List<F64>
-    guarded claim if result is :ok(scores) { scores.all(score => score.is_finite()) }
+  Ensemble.predict(self, cells: [F64], row_count: Size) readonly within forever -> List<F64>
+    guarded claim if result is :ok(scores) {
+      scores.size == row_count and scores.all(score => score.is_finite())
+    }
 }

@@ -10,7 +10,7 @@ fn opened(file: [u8]) -> Ensemble {
 }
 
 fn Ensemble.scores(self, cells: [F64]) -> List<F64> {
-  :ok(scores) = @predict(cells) else panic("the library didn't answer")
+  :ok(scores) = @predict(cells, cells.size / sketches.width) else panic("the library didn't answer")
   scores
 }
 

@@ -1,14 +1,18 @@
 // scorer check MODEL...
+// scorer serve MODEL...
 //
-// Checks that gradient-boosted models are monotone in their declared features.
+// Checks that gradient-boosted models are monotone in their declared features, and serves
+// predictions from those that are.
 import cli
 import io
 import printf
-import ./models { LibraryDown, Model, Refusal }
+import ./models { LibraryDown, Model, Refusal, Verdict }
+import ./requests
 
 // Serves predictions from boosted trees that keep their monotone constraints.
 type Command =
   | check(models: ModelFiles)  // say whether each model is accepted
+  | serve(models: ModelFiles)  // answer a batch for each line of standard input
 
 type ModelFiles = List<cli.File> where it.size > 0
 
@@ -16,9 +20,6 @@ Command is cli.Cli
 
 // Ends the command before its work is done.
 data Trouble { message: LogLine }
-
-// A model, or the reason that it was refused.
-type Verdict = accepted(Model) | refused(Text)
 
 fn load(file: cli.File) -> Verdict {
   contents = io.read(file.path())
@@ -39,7 +40,7 @@ fn describe(file: cli.File, verdict: Verdict) -> Text {
     :refused(reason) => "refused: {reason}"
   }
 
-  printf.replace_control_chars("{file.text()}: {outcome}") + "\n"
+  printf.replace_control_chars("{file.text()}: {outcome}")
 }
 
 fn check(files: [cli.File]) -> u8 {
@@ -47,10 +48,28 @@ fn check(files: [cli.File]) -> u8 {
   for file in files {
     verdict = load(file)
     if verdict is :refused(_) { exit_code = 1 }
-    io.write_stdout(describe(file, verdict))
+    io.write_stdout(describe(file, verdict) + "\n")
   }
 
   exit_code
+}
+
+// A refused model doesn't keep the others from being served.
+fn serve(files: [cli.File]) -> u8 {
+  var verdicts = Map<Text, Verdict>()
+  for file in files {
+    if verdicts.has(file.text()) { continue }
+    verdict = load(file)
+    io.print_error(describe(file, verdict))
+    verdicts[file.text()] = verdict
+  }
+
+  if verdicts.all((_, verdict) => verdict is :refused(_)) {
+    return io.report(1, "scorer: there's no model to serve")
+  }
+
+  io.each_stdin_line(line => io.write_stdout(requests.answer(verdicts, line) + "\n"))
+  0
 }
 
 fn main() -> u8 {
@@ -58,6 +77,7 @@ fn main() -> u8 {
   {
     match command {
       :check(files) => check(files)
+      :serve(files) => serve(files)
     }
   } catch e {
     match e {

@@ -1,5 +1,8 @@
 // These tests run the real main and the real library, on a simulated machine.
-import server/scenarios { CommandResult, run_command }
+import json
+import random
+import server/scenarios { CommandResult, becomes_true, run_command, start_command }
+import ./sketches
 
 const credit: Str = embed "../examples/credit.txt"
 const unfair: Str = embed "../examples/unfair.txt"
@@ -48,5 +51,79 @@ test "a missing file or a wrong command line exits with 2" with scenarios {
     expect run_command("check x")
       == CommandResult { exit_code: 2, stderr: "scorer: \"x\": no such file or folder\n" }
     expect run_command("check").exit_code == 2
+  })
+}
+
+// What a server of both example models answers to one line.
+fn answer_to(line: Str) -> Text {
+  result = run_command("serve credit.txt unfair.txt", input: "{line}\n")
+  expect result.exit_code == 0
+  result.stdout.trim_suffix("\n")
+}
+
+fn answer_for_rows(rows: Str) -> Text { answer_to(`{"model":"credit.txt","rows":` + rows + "}") }
+
+test "serve scores each row of a batch, where null is a missing feature" with scenarios {
+  with_tool(() => {
+    expect answer_for_rows("[[30000,0,22],[95000,null,40]]") == `{"scores":[567.5,661.25]}`
+    expect answer_for_rows("[]") == `{"scores":[]}`
+  })
+}
+
+test "a refused model is never used" with scenarios {
+  with_tool(() => {
+    request = `{"model":"unfair.txt","rows":[[1,2,3]]}`
+    expect answer_to(request) == "\{\"error\":\"unfair.txt was refused: {unfair_reason}\"}"
+    expect run_command("serve unfair.txt", input: request) == CommandResult {
+      exit_code: 1,
+      stderr: "unfair.txt: refused: {unfair_reason}\nscorer: there's no model to serve\n",
+    }
+  })
+}
+
+test "a bad request gets an error and no scores" with scenarios {
+  with_tool(() => {
+    expect answer_for_rows("[[1,2,3],[1,2],[1,2,3,4]]")
+      == `{"error":"row 1 has 2 features, but the model takes 3"}`
+    expect answer_for_rows(`[[1,2,"Infinity"]]`)
+      == `{"error":"row 0 has a number that isn't finite"}`
+    expect answer_for_rows(`[[1,2,"NaN"]]`) == `{"error":"row 0 has a number that isn't finite"}`
+    expect answer_to(`{"model":"x","rows":[]}`) == `{"error":"there's no model x"}`
+    for line in ["", "[", `{"model":"credit.txt"}`, `{"model":"credit.txt","rows":[[1,2,1e999]]}`] {
+      expect answer_to(line).starts_with(`{"error":"bad request: `)
+    }
+  })
+}
+
+test "each line is answered before the next is sent, even after a bad one" with scenarios {
+  with_tool(() => {
+    server = start_command("serve credit.txt")
+    server.type_text("?\n")
+    expect becomes_true(1s, () => server.stdout().starts_with(`{"error"`))
+    server.type_text(`{"model":"credit.txt","rows":[[30000,0,22]]}` + "\n")
+    expect becomes_true(1s, () => server.stdout().ends_with(`{"scores":[567.5]}` + "\n"))
+  })
+}
+
+// Rows for a request. Every feature but the first has each of its values, and the first rises.
+fn rising_rows() -> List<List<F64?>> { sketches.all_rows().filter(row => row[0] is not none) }
+
+test "a served score is the plain one, and never falls as an increasing feature rises" (seed: u32)
+    with scenarios {
+  var rng = random.new(seed), trees = List<sketches.Sketch>()
+  for _ in 0..2 { trees.push(sketches.random_tree(edit rng, 3)) }
+  rows = rising_rows()
+  with_tool(() => {
+    scenarios.write_file("m", sketches.model_file([1, 0, 0], trees))
+    result = run_command("serve m", input: `{"model":"m","rows":` + json.encode(rows) + "}")
+    if result.stderr.starts_with("m: refused: tree") {
+      expect result.exit_code == 1 and result.stdout == ""
+      return
+    }
+
+    scores = json.parse(result.stdout).at("scores").decode<List<F64>>()
+    expect scores == rows.map(row => sketches.score(trees, row))
+    stride = rows.size / sketches.levels.size
+    for at in stride..rows.size { expect scores[at - stride] <= scores[at] }
   })
 }

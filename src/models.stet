@@ -10,6 +10,9 @@ pub type Model { ensemble: Ensemble, forest: Forest }
 pub data Refusal { reason: Text }
 pub data LibraryDown {}
 
+// A model, or the reason that it was refused.
+pub type Verdict = accepted(Model) | refused(Text)
+
 // Fails with a Refusal if the file is damaged, or its model breaks a constraint.
 pub fn Model.load(file: [u8]) -> Model {
   :ok(ensemble) = Ensemble.open(file) else fail LibraryDown {}
@@ -33,6 +36,38 @@ fn explain(violation: monotone.Violation, found: Forest) -> Text {
   change = if declared.constraint == :increasing { "raising it above" } else { "lowering it to" }
   "tree {tree}, split {split}, feature {feature} ({declared.name}): "
     + "{change} {node.threshold} can lower the tree's output from {before} to {after}"
+}
+
+pub type BadRow = wrong_width(row: Size, size: Size, width: Size) | not_finite(row: Size)
+
+// Returns a score for each row, in which none is a missing feature.
+pub fn Model.score(self, rows: [List<F64?>]) -> List<F64> {
+  claim if succeeds { result.size == rows.size }
+
+  cells = flatten(rows, @forest.features.size)
+  :ok(scores) = @ensemble.predict(cells, rows.size) else fail LibraryDown {}
+  scores
+}
+
+// Lays rows end to end for the library. One of the wrong width would shift all those after it.
+fn flatten(rows: [List<F64?>], width: Size) -> List<F64> {
+  claim succeeds == every row in rows {
+    row.size == width and every cell in row {
+      if cell is some(value) { value.is_finite() }
+    }
+  }
+
+  var cells = List<F64>()
+  for number, row in rows {
+    if row.size != width { fail BadRow.wrong_width(number, row.size, width) }
+    if row.any(cell => cell is some(value) and not value.is_finite()) {
+      fail BadRow.not_finite(number)
+    }
+
+    for cell in row { cells.push(cell else F64.nan()) }
+  }
+
+  cells
 }
 
 // Says which constraints were checked, so that it's plain if a file declares none.

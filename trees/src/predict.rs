@@ -10,11 +10,11 @@ impl Ensemble {
     ///
     /// A row's leaves are added to 0 in the order of the trees, wherever the row is in the batch.
     /// Any other order would round differently, and could make a score fall by a hair.
-    pub fn predict(&self, cells: &[f64]) -> Vec<f64> {
+    pub fn predict(&self, cells: &[f64], row_count: usize) -> Vec<f64> {
         let width = self.features.len();
-        assert!(cells.len() % width == 0, "the last row is incomplete");
+        assert_eq!(cells.len(), row_count * width, "each row needs a cell for each feature");
 
-        let mut scores = vec![0.0; cells.len() / width];
+        let mut scores = vec![0.0; row_count];
         for (rows, scores) in cells.chunks(BLOCK_ROWS * width).zip(scores.chunks_mut(BLOCK_ROWS)) {
             for tree in &self.trees {
                 for (row, score) in rows.chunks_exact(width).zip(scores.iter_mut()) {
