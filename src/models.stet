@@ -1,4 +1,6 @@
 // Models that have passed the check. Only this module may call the library.
+import reopen
+import tasks
 import ./forest { Constraint, Forest }
 import ./library { Ensemble }
 import ./monotone
@@ -13,12 +15,32 @@ pub data LibraryDown {}
 // A model, or the reason that it was refused.
 pub type Verdict = accepted(Model) | refused(Text)
 
-// Fails with a Refusal if the file is damaged, or its model breaks a constraint.
+// Fails with a Refusal if the file is damaged, or its model breaks a constraint. Only main's own
+// task may call this.
 pub fn Model.load(file: [u8]) -> Model {
-  :ok(ensemble) = Ensemble.open(file) else fail LibraryDown {}
-  found = read_forest(ensemble)
+  // After a crash, the ensemble is opened again from these same bytes. Were the library given a
+  // path instead, it could find a model there that was never checked.
+  ensemble = reopen.after_crash(() => {
+    :ok(opened) = Ensemble.open(file) else fail LibraryDown {}
+    opened
+  })
+
+  found = despite_crashes(() => read_forest(ensemble))
   monotone.verify(found) catch violation { fail Refusal { reason: explain(violation, found) } }
   Model { ensemble, forest: found }
+}
+
+// A call that crashes the library every time is given up on, so that it can't hold up the others.
+const max_attempts = 5
+
+// Makes a call to the library, and repeats it if it panics. It does that if the library crashes, or
+// gives an answer that breaks the operation's guarded claim.
+fn despite_crashes<R: Copy + Owned, E: Copy>(call: concurrent fn() -> R fails E) -> R {
+  for _ in 0..max_attempts {
+    return tasks.isolated(call) catch tasks.StopReport(_) { continue }
+  }
+
+  fail LibraryDown {}
 }
 
 fn read_forest(ensemble: Ensemble) -> Forest {
@@ -45,8 +67,10 @@ pub fn Model.score(self, rows: [List<F64?>]) -> List<F64> {
   claim if succeeds { result.size == rows.size }
 
   cells = flatten(rows, @forest.features.size)
-  :ok(scores) = @ensemble.predict(cells, rows.size) else fail LibraryDown {}
-  scores
+  despite_crashes(() => {
+    :ok(scores) = @ensemble.predict(cells, rows.size) else fail LibraryDown {}
+    scores
+  })
 }
 
 // Lays rows end to end for the library. One of the wrong width would shift all those after it.

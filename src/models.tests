@@ -1,0 +1,34 @@
+import sim
+import ./forest { Feature, Split, Tree }
+import ./library { Library }
+
+const credit: [u8] = embed "../examples/credit.txt"
+
+fn one_split(feature: Size, leaf: F64) -> Forest {
+  split = Split { feature, threshold: 0.0, missing_goes_left: true, left: 1, right: 2 }
+  Forest {
+    features: [Feature { name: "a", constraint: :free }],
+    trees: [Tree { nodes: [:split(split), :leaf(0.0), :leaf(leaf)] }],
+  }
+}
+
+test "a split outside the width, or a leaf that isn't finite, is stopped as it leaves the library" {
+  sim.allow_panics(max_attempts)
+  wrong = each(one_split(1, 0.0), one_split(0, F64.nan()), one_split(0, F64.infinity()))
+  for _ in 0..max_attempts { Library.forest.answer_next(:ok(wrong)) }
+  expect Model.load(credit) fails LibraryDown {}
+}
+
+test "a batch is tried again after a wrong answer, and given up on in the end" {
+  sim.allow_panics(2 * max_attempts)
+  model = Model.load(credit)
+  rows: List<List<F64?>> = [[30000.0, 0.0, 22.0]]
+  wrong: List<F64> = each([], [1.0, 2.0], [F64.nan()])
+
+  for _ in 1..max_attempts { Library.predict.answer_next(:ok(wrong)) }
+  expect model.score(rows) == [567.5]
+
+  for _ in 0..max_attempts { Library.predict.answer_next(:ok(wrong)) }
+  expect model.score(rows) fails LibraryDown {}
+  expect model.score(rows) == [567.5]
+}
