@@ -43,11 +43,11 @@ fn export_feature(feature: &trees::Feature) -> stet::Feature {
 }
 
 fn export_tree(tree: &trees::Tree) -> stet::Tree {
-    let export = |node: &trees::Node| match *node {
-        trees::Node::Leaf(value) => stet::Node::Leaf(value),
-        trees::Node::Split(trees::Split { feature, threshold, missing_goes_left, left, right }) => {
-            stet::Node::Split(stet::Split { feature, threshold, missing_goes_left, left, right })
-        }
-    };
-    stet::Tree { nodes: tree.nodes.iter().map(export).collect() }
+    let splits = tree.splits.iter().map(|split| {
+        let trees::Split { feature, threshold, missing_goes_left, children: [left, right] } =
+            *split;
+        stet::Node::Split(stet::Split { feature, threshold, missing_goes_left, left, right })
+    });
+    let leaves = tree.leaves.iter().map(|&value| stet::Node::Leaf(value));
+    stet::Tree { nodes: splits.chain(leaves).collect() }
 }

@@ -117,7 +117,8 @@ test "a value on the threshold goes left, and a missing one goes the default way
 }
 
 test "a batch scores as each row does alone, and as a plain walk of the trees does" (seed: u32) {
-  var rng = random.new(seed), trees = List<sketches.Sketch>(), rows = sketches.all_rows()
+  var rng = random.new(seed), trees = List<sketches.Sketch>(), rows = List<List<F64?>>()
+  for _ in 0..5 { rows.append(sketches.all_rows()) }  // That's over two of the library's blocks.
   for _ in 0..rng.below(8) { trees.push(sketches.random_tree(edit rng, 5)) }
   rng.shuffle(edit rows)
   rows.truncate(rng.below(rows.size + 1))

@@ -16,23 +16,20 @@ pub struct Feature {
     pub constraint: Constraint,
 }
 
-/// Sends a value left if it's at most the threshold. `left` and `right` are later nodes of its tree.
+/// Sends a value left if it's at most the threshold.
 pub struct Split {
     pub feature: usize,
     pub threshold: f64,
     pub missing_goes_left: bool,
-    pub left: usize,
-    pub right: usize,
+    /// The left and the right child, which are later nodes of the same tree.
+    pub children: [usize; 2],
 }
 
-pub enum Node {
-    Split(Split),
-    Leaf(f64),
-}
-
-/// The splits come first, in the file's order, and then the leaves. Node 0 is the root.
+/// Nodes are numbered through the splits, in the file's order, and on through the leaves. Node 0 is
+/// the root.
 pub struct Tree {
-    pub nodes: Vec<Node>,
+    pub splits: Vec<Split>,
+    pub leaves: Vec<f64>,
 }
 
 pub struct Ensemble {

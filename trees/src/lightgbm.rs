@@ -1,6 +1,6 @@
 //! Reads the text that LightGBM's `save_model` writes.
 
-use crate::{Constraint, Ensemble, Feature, Node, Split, Tree};
+use crate::{Constraint, Ensemble, Feature, Split, Tree};
 use std::collections::BTreeMap;
 use std::str::FromStr;
 
@@ -141,7 +141,7 @@ fn parse_tree(lines: &[&str], width: usize) -> Result<Tree, String> {
 
     let leaf_count: usize = fields.one("num_leaves")?;
     let split_count = leaf_count.checked_sub(1).ok_or("num_leaves can't be 0")?;
-    let values: Vec<f64> = fields.list("leaf_value", leaf_count)?;
+    let leaves: Vec<f64> = fields.list("leaf_value", leaf_count)?;
     let features: Vec<usize> = fields.list("split_feature", split_count)?;
     let thresholds: Vec<f64> = fields.list("threshold", split_count)?;
     let decision_types: Vec<u8> = fields.list("decision_type", split_count)?;
@@ -169,21 +169,18 @@ fn parse_tree(lines: &[&str], width: usize) -> Result<Tree, String> {
             return Err("its threshold isn't a number".into());
         }
         let missing_goes_left = missing_goes_left(decision_types[at], threshold)?;
-        let (left, right) = (adopt(at, lefts[at])?, adopt(at, rights[at])?);
-        Ok(Split { feature, threshold, missing_goes_left, left, right })
+        let children = [adopt(at, lefts[at])?, adopt(at, rights[at])?];
+        Ok(Split { feature, threshold, missing_goes_left, children })
     };
 
-    let mut nodes = Vec::new();
+    let mut splits = Vec::new();
     for at in 0..split_count {
-        nodes.push(Node::Split(read_split(at).map_err(|why| format!("split {at}: {why}"))?));
+        splits.push(read_split(at).map_err(|why| format!("split {at}: {why}"))?);
     }
-    for (at, value) in values.into_iter().enumerate() {
-        if !value.is_finite() {
-            return Err(format!("leaf {at}: its value isn't finite"));
-        }
-        nodes.push(Node::Leaf(value));
+    if let Some(at) = leaves.iter().position(|value| !value.is_finite()) {
+        return Err(format!("leaf {at}: its value isn't finite"));
     }
-    Ok(Tree { nodes })
+    Ok(Tree { splits, leaves })
 }
 
 /// In a decision type, bit 0 marks a categorical split and bit 1 is `default_left`. The next two

@@ -1,9 +1,9 @@
 //! Scores batches of rows.
 
-use crate::{Ensemble, Node, Tree};
+use crate::{Ensemble, Split, Tree};
 
 /// Rows go through each tree in blocks of this many, so that the tree stays in the cache.
-const BLOCK_ROWS: usize = 64;
+const BLOCK_ROWS: usize = 256;
 
 impl Ensemble {
     /// Scores the rows that lie end to end in `cells`, where NaN is a missing value.
@@ -17,9 +17,7 @@ impl Ensemble {
         let mut scores = vec![0.0; row_count];
         for (rows, scores) in cells.chunks(BLOCK_ROWS * width).zip(scores.chunks_mut(BLOCK_ROWS)) {
             for tree in &self.trees {
-                for (row, score) in rows.chunks_exact(width).zip(scores.iter_mut()) {
-                    *score += tree.value(row);
-                }
+                tree.add_leaves(rows, width, scores);
             }
         }
         scores
@@ -27,27 +25,42 @@ impl Ensemble {
 
     /// No score is further from 0 than this.
     pub(crate) fn score_bound(&self) -> f64 {
-        let magnitude = |node: &Node| match node {
-            Node::Leaf(value) => value.abs(),
-            Node::Split(_) => 0.0,
-        };
-        self.trees.iter().map(|tree| tree.nodes.iter().map(magnitude).fold(0.0, f64::max)).sum()
+        let largest_leaf =
+            |tree: &Tree| tree.leaves.iter().map(|leaf| leaf.abs()).fold(0.0, f64::max);
+        self.trees.iter().map(largest_leaf).sum()
     }
 }
 
 impl Tree {
-    fn value(&self, row: &[f64]) -> f64 {
-        let mut at = 0;
-        loop {
-            match &self.nodes[at] {
-                Node::Leaf(value) => return *value,
-                Node::Split(split) => {
-                    let cell = row[split.feature];
-                    let goes_left =
-                        (cell <= split.threshold) | (cell.is_nan() & split.missing_goes_left);
-                    at = if goes_left { split.left } else { split.right };
-                }
+    /// Adds the leaf that each row of a block reaches to that row's score.
+    ///
+    /// The rows go down together, a level at a time, with no branch that depends on their values.
+    /// That lets the processor work on several at once, and leaves it nothing to mispredict.
+    fn add_leaves(&self, rows: &[f64], width: usize, scores: &mut [f64]) {
+        let mut nodes = [0; BLOCK_ROWS];
+
+        // The first `count` of these are the rows that have yet to reach a leaf.
+        let mut moving: [usize; BLOCK_ROWS] = std::array::from_fn(|row| row);
+        let mut count = if self.splits.is_empty() { 0 } else { scores.len() };
+        while count > 0 {
+            for at in 0..std::mem::take(&mut count) {
+                let row = moving[at];
+                let split = &self.splits[nodes[row]];
+                nodes[row] = split.child(rows[row * width + split.feature]);
+                moving[count] = row;
+                count += usize::from(nodes[row] < self.splits.len());
             }
         }
+
+        for (score, node) in scores.iter_mut().zip(nodes) {
+            *score += self.leaves[node - self.splits.len()];
+        }
+    }
+}
+
+impl Split {
+    fn child(&self, cell: f64) -> usize {
+        let goes_left = (cell <= self.threshold) | (cell.is_nan() & self.missing_goes_left);
+        self.children[usize::from(!goes_left)]
     }
 }
