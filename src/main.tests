@@ -105,7 +105,7 @@ test "each line is answered before the next is sent, even after a bad one" with 
   })
 }
 
-// Rows for a request. Every feature but the first has each of its values, and the first rises.
+// The same rows for each level of the first feature, from the lowest level to the highest.
 fn rising_rows() -> List<List<F64?>> { sketches.all_rows().filter(row => row[0] is not none) }
 
 test "a served score is the plain one, and never falls as an increasing feature rises" (seed: u32)

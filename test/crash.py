@@ -39,9 +39,16 @@ def expect_both_models():
 
 credit = (EXAMPLES / "credit.txt").read_text()
 pathlib.Path("credit.txt").write_text(credit)
-pathlib.Path("other.txt").write_text(credit.replace("580", "500"))
+os.mkfifo("other.txt")
 command = [os.environ["PROGRAM"], "serve", *SCORES]
 server = subprocess.Popen(command, stdin=subprocess.PIPE, stdout=subprocess.PIPE, text=True)
+
+# The library dies between two loads. The server opens the pipe once it has loaded the first model.
+with open("other.txt", "w") as pipe:
+    pid = signal_library(signal.SIGKILL)
+    while os.path.exists(f"/proc/{pid}"):
+        time.sleep(0.01)
+    pipe.write(credit.replace("580", "500"))
 expect_both_models()
 
 # What's on the disk now was never checked, so a reload mustn't pick it up.
