@@ -17,3 +17,18 @@
 4. A missing feature always follows its split's default direction.
 5. Every split that the server reads refers to a feature within the model's declared width.
 6. When the library crashes, the loaded models survive, and score just as they did before.
+
+## Other rules
+- Trees, splits, features and rows are numbered from 0. A refusal names the first fall that's found.
+- A value that equals a split's threshold goes left.
+- A missing value is neither higher nor lower than a number, so no constraint compares the two.
+- A model that declares no constraints is accepted, and its verdict says that it has none.
+- A file is refused if it's damaged, has a header field that the scorer doesn't know, has a constraint
+  in its training parameters that its header lacks, or has leaves so large that a score could overflow.
+- A refused model doesn't stop the others from being served. A request for it gets the refusal.
+- One bad row fails its whole batch. A request with an unknown field is an error, as is a blank line.
+- Each file is read once, at the start. To serve a new version, restart the server.
+- A call that the library crashes on, or answers wrongly, is tried 5 times in all. Then that batch gets
+  an error, and the server goes on.
+- If the library's process is killed from outside during start-up, just as it's being handed a file's
+  bytes, the program exits with 101 before it has served anything. No tree code runs at that moment.
