@@ -129,6 +129,8 @@ proof fn sum_keeps_order(trees: [Tree], width: Size, row: [F64], better: [F64]) 
   if trees.last() is some(last) {
     earlier = trees[..trees.size - 1]
     sum_keeps_order(earlier, width, row, better)
+
+    // Both leaves are finite, so neither sum can become NaN.
     value_is_finite(last.nodes, width, 0, row)
     value_is_finite(last.nodes, width, 0, better)
     rounding_keeps_order(
@@ -157,6 +159,7 @@ proof fn rounding_keeps_order(total: F64, higher_total: F64, value: F64, higher_
 
   claim total + value <= higher_total + higher_value
 
+  // Raise one side of the sum, and then the other.
   prove total + value <= higher_total + value by bits
   prove higher_total + value <= higher_total + higher_value by bits
 }

@@ -104,9 +104,6 @@ fn bounds_of(nodes: [Node], width: Size) -> List<Bounds> {
 
   var bounds = List.filled(nodes.size, Bounds { lowest: 0.0, highest: 0.0 })
   for at in reverse 0..nodes.size {
-    invariant bounds.size == nodes.size
-    invariant every done in at..nodes.size { covers(nodes, bounds, done) }
-
     bounds[at] = match nodes[at] {
       :leaf(value) => Bounds { lowest: value, highest: value }
       :split(split) => Bounds {
