@@ -42,9 +42,9 @@ On one core, 1,000 trees of 255 leaves are checked in 0.3 s, and score about 30,
 leaf is finite, and a batch gets one finite score for each row.
 
 **Only tested:**
-- All of the Rust. It has to read a file rightly, and to score by the same trees that it reported.
-  Its scores are compared with a plain walk of the trees, in batches and row by row, with and
-  without missing features.
+- All of the Rust. It has to read a file rightly, and a served score has to come from the same trees
+  that were checked. Scores are compared with a plain walk of the trees, in batches and row by row,
+  with and without missing features.
 - That a model whose trees are each monotone is accepted, and that a refusal names a real fall. Both
   are compared with a search of every row, on small random trees.
 - That the models survive a crash of the library, even if their files have since changed.

@@ -62,9 +62,21 @@ fn explain(violation: monotone.Violation, found: Forest) -> Text {
 
 pub type BadRow = wrong_width(row: Size, size: Size, width: Size) | not_finite(row: Size)
 
+spec fn are_rows(rows: [List<F64?>], width: Int) -> Bool {
+  every row in rows {
+    row.size == width and every cell in row {
+      if cell is some(value) { value.is_finite() }
+    }
+  }
+}
+
 // Returns a score for each row, in which none is a missing feature.
 pub fn Model.score(self, rows: [List<F64?>]) -> List<F64> {
-  claim if succeeds { result.size == rows.size }
+  claim if succeeds {
+    result.size == rows.size and are_rows(rows, @forest.features.size)
+  }
+
+  claim if fails BadRow(_) { not are_rows(rows, @forest.features.size) }
 
   cells = flatten(rows, @forest.features.size)
   despite_crashes(() => {
@@ -75,11 +87,7 @@ pub fn Model.score(self, rows: [List<F64?>]) -> List<F64> {
 
 // Lays rows end to end for the library. One of the wrong width would shift all those after it.
 fn flatten(rows: [List<F64?>], width: Size) -> List<F64> {
-  claim succeeds == every row in rows {
-    row.size == width and every cell in row {
-      if cell is some(value) { value.is_finite() }
-    }
-  }
+  claim succeeds == are_rows(rows, width)
 
   var cells = List<F64>()
   for number, row in rows {
