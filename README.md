@@ -29,7 +29,7 @@ A model is a text file from LightGBM's `save_model`, in version v3 or v4, and it
 sigmoid or other transform. Categorical splits, `zero_as_missing`, linear leaves, random forests and
 models with several outputs are refused.
 
-On one core, 1,000 trees of 255 leaves are checked in 0.3 s, and score about 30,000 rows a second.
+On one core, 1,000 trees of 255 leaves are checked in 0.3 s, and score 20,000 to 30,000 rows a second.
 
 ## How sure it is
 **Proved,** of the trees that the library reports for a file:
