@@ -20,3 +20,9 @@ pub port Library {
       scores.size == row_count and scores.all(score => score.is_finite())
     }
 }
+
+// One of the rows that lie end to end in `cells`.
+pub spec fn row_at(cells: [F64], width: Int, number: Int) -> [F64] {
+  start = number * width
+  if 0 <= start <= start + width <= cells.size { cells[start..start + width] } else { [] }
+}

@@ -70,6 +70,20 @@ spec fn are_rows(rows: [List<F64?>], width: Int) -> Bool {
   }
 }
 
+spec fn is_first_bad_row(rows: [List<F64?>], width: Int, number: Size) -> Bool {
+  number < rows.size and are_rows(rows[..number], width) and not are_rows(rows[..number + 1], width)
+}
+
+// A caller's row as the trees read it. Its numbers are unchanged, and what's missing stays missing.
+spec fn cells_of(row: [F64?]) -> [F64] {
+  claim result.size == row.size
+  claim every at in 0..row.size {
+    if row[at] is some(value) { identical(result[at], value) } else { result[at].is_nan() }
+  }
+
+  row.map(cell => cell else F64.nan())
+}
+
 // Returns a score for each row, in which none is a missing feature.
 pub fn Model.score(self, rows: [List<F64?>]) -> List<F64> {
   claim if succeeds {
@@ -88,9 +102,31 @@ pub fn Model.score(self, rows: [List<F64?>]) -> List<F64> {
 // Lays rows end to end for the library. One of the wrong width would shift all those after it.
 fn flatten(rows: [List<F64?>], width: Size) -> List<F64> {
   claim succeeds == are_rows(rows, width)
+  claim if succeeds {
+    result.size == rows.size * width and every number, row in rows {
+      identical(library.row_at(result, width, number), cells_of(row))
+    }
+  }
+
+  // The row that's blamed is the first bad one, and it's bad for the reason that's given.
+  claim if fails BadRow(problem) {
+    match problem {
+      :wrong_width(number, size, wanted) => is_first_bad_row(rows, width, number)
+        and size == rows[number].size
+        and size != wanted
+        and wanted == width
+      :not_finite(number) => is_first_bad_row(rows, width, number) and rows[number].size == width
+    }
+  }
 
   var cells = List<F64>()
   for number, row in rows {
+    invariant are_rows(rows[..number], width)
+    invariant cells.size == number * width
+    invariant every done in 0..number {
+      identical(library.row_at(cells, width, done), cells_of(rows[done]))
+    }
+
     if row.size != width { fail BadRow.wrong_width(number, row.size, width) }
     if row.any(cell => cell is some(value) and not value.is_finite()) {
       fail BadRow.not_finite(number)
