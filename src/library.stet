@@ -26,3 +26,15 @@ pub spec fn row_at(cells: [F64], width: Int, number: Int) -> [F64] {
   start = number * width
   if 0 <= start <= start + width <= cells.size { cells[start..start + width] } else { [] }
 }
+
+// Whether each score that `ensemble` has given so far is the one that `model` gives that row. The
+// claims about served scores assume this of the Rust, and nothing else.
+pub spec fn scored_by(ensemble: Ensemble, model: Forest) -> Bool {
+  every Library.predict(asked, cells, _) returned answer {
+    if asked == ensemble and answer is :ok(scores) {
+      every number, score in scores {
+        identical(score, forest.score(model.trees, row_at(cells, model.features.size, number)))
+      }
+    }
+  }
+}

@@ -116,6 +116,13 @@ test "a value on the threshold goes left, and a missing one goes the default way
   expect ensemble.scores([]) == []
 }
 
+// The claims on served scores would say nothing if the real library couldn't meet their condition.
+fn Ensemble.scores_as_assumed(self, found: Forest, cells: [F64]) -> List<F64> {
+  tested claim scored_by(self, found)
+
+  @scores(cells)
+}
+
 test "a batch scores as each row does alone, and as a plain walk of the trees does" (seed: u32) {
   var rng = random.new(seed), trees = List<sketches.Sketch>(), rows = List<List<F64?>>()
   for _ in 0..5 { rows.append(sketches.all_rows()) }  // That's over two of the library's blocks.
@@ -123,9 +130,10 @@ test "a batch scores as each row does alone, and as a plain walk of the trees do
   rng.shuffle(edit rows)
   rows.truncate(rng.below(rows.size + 1))
 
-  ensemble = opened(sketches.model_file([0, 0, 0], trees))
+  file = sketches.model_file([0, 0, 0], trees)
+  ensemble = opened(file)
   cells = rows.map(row => row.map(cell => cell else F64.nan()))
-  batch = ensemble.scores(cells.flat_map(row => row))
+  batch = ensemble.scores_as_assumed(forest_in(file), cells.flat_map(row => row))
   expect batch == cells.flat_map(row => ensemble.scores(row))
   expect batch == rows.map(row => sketches.score(trees, row))
 }

@@ -1,13 +1,21 @@
 // Models that have passed the check. Only this module may call the library.
 import reopen
 import tasks
-import ./forest { Constraint, Forest }
-import ./library { Ensemble }
+import ./forest { Constraint, Forest, value_from }
+import ./library { Ensemble, Library }
 import ./monotone
 
 pub type Model { ensemble: Ensemble, forest: Forest }
   // There's no such thing as a Model that breaks a declared constraint.
   claim forest.is_monotone(@forest)
+  claim @forest.is_well_formed()
+
+  // This is spelled out, so that it doesn't rest on what `is_well_formed` tests.
+  claim every tree in @forest.trees {
+    every node in tree.nodes {
+      if node is :split(split) { split.feature < @forest.features.size }
+    }
+  }
 
 pub data Refusal { reason: Text }
 pub data LibraryDown {}
@@ -18,6 +26,19 @@ pub type Verdict = accepted(Model) | refused(Text)
 // Fails with a Refusal if the file is damaged, or its model breaks a constraint. Only main's own
 // task may call this.
 pub fn Model.load(file: [u8]) -> Model {
+  // The ensemble that will be asked for scores is this file's, and its trees are the checked ones.
+  claim if succeeds {
+    any Library.open(opened) returned :ok(ensemble) {
+      opened == file and ensemble == result.ensemble
+    }
+  }
+
+  claim if succeeds {
+    any Library.forest(ensemble) returned :ok(found) {
+      ensemble == result.ensemble and identical(found, result.forest)
+    }
+  }
+
   // After a crash, the ensemble is opened again from these same bytes. Were the library given a
   // path instead, it could find a model there that was never checked.
   ensemble = reopen.after_crash(() => {
@@ -62,16 +83,18 @@ fn explain(violation: monotone.Violation, found: Forest) -> Text {
 
 pub type BadRow = wrong_width(row: Size, size: Size, width: Size) | not_finite(row: Size)
 
-spec fn are_rows(rows: [List<F64?>], width: Int) -> Bool {
-  every row in rows {
-    row.size == width and every cell in row {
-      if cell is some(value) { value.is_finite() }
-    }
+spec fn is_valid_row(row: [F64?], width: Int) -> Bool {
+  row.size == width and every cell in row {
+    if cell is some(value) { value.is_finite() }
   }
 }
 
+spec fn are_rows(rows: [List<F64?>], width: Int) -> Bool {
+  every row in rows { is_valid_row(row, width) }
+}
+
 spec fn is_first_bad_row(rows: [List<F64?>], width: Int, number: Size) -> Bool {
-  number < rows.size and are_rows(rows[..number], width) and not are_rows(rows[..number + 1], width)
+  number < rows.size and are_rows(rows[..number], width) and not is_valid_row(rows[number], width)
 }
 
 // A caller's row as the trees read it. Its numbers are unchanged, and what's missing stays missing.
@@ -84,6 +107,38 @@ spec fn cells_of(row: [F64?]) -> [F64] {
   row.map(cell => cell else F64.nan())
 }
 
+// The score that the checked trees give a row by itself.
+pub spec fn Model.score_of(self, row: [F64?]) -> F64 { forest.score(@forest.trees, cells_of(row)) }
+
+// A row scores no less once one of its features has moved in the declared direction.
+pub proof fn moving_up_never_costs(model: Model, row: [F64?], feature: Size, to: F64) {
+  require is_valid_row(row, model.forest.features.size), feature < row.size, to.is_finite()
+  require row[feature] is some(from) and match model.forest.features[feature].constraint {
+    :increasing => to >= from
+    :decreasing => to <= from
+    :free => false
+  }
+
+  claim model.score_of(row) <= model.score_of(row.with_item_at(feature, to))
+
+  moved = row.with_item_at(feature, to)
+  prove forest.is_better_row(model.forest.features, cells_of(row), cells_of(moved), feature)
+}
+
+// At each split on a feature that a row lacks, the row goes on in the default direction.
+pub proof fn missing_goes_the_default_way(model: Model, tree: Size, at: Size, row: [F64?]) {
+  require is_valid_row(row, model.forest.features.size)
+  require tree < model.forest.trees.size and at < model.forest.trees[tree].nodes.size
+
+  claim {
+    nodes = model.forest.trees[tree].nodes
+    if nodes[at] is :split(split) and row[split.feature] is none {
+      next = if split.missing_goes_left { split.left } else { split.right }
+      identical(value_from(nodes, at, cells_of(row)), value_from(nodes, next, cells_of(row)))
+    }
+  }
+}
+
 // Returns a score for each row, in which none is a missing feature.
 pub fn Model.score(self, rows: [List<F64?>]) -> List<F64> {
   claim if succeeds {
@@ -91,6 +146,11 @@ pub fn Model.score(self, rows: [List<F64?>]) -> List<F64> {
   }
 
   claim if fails BadRow(_) { not are_rows(rows, @forest.features.size) }
+
+  // Each score depends on its own row alone, and comes from the trees that were checked.
+  claim if succeeds and library.scored_by(@ensemble, @forest) {
+    every number, row in rows { identical(result[number], @score_of(row)) }
+  }
 
   cells = flatten(rows, @forest.features.size)
   despite_crashes(() => {
