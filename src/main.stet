@@ -6,8 +6,12 @@
 import cli
 import io
 import printf
+import ./library { Library }
 import ./models { LibraryDown, Model, Refusal, Verdict }
 import ./requests
+
+// An ensemble is only asked for scores as part of a Model, which has passed the check.
+claim never uses Library.predict except [Model.score]
 
 // Serves predictions from boosted trees that keep their monotone constraints.
 type Command =

@@ -89,6 +89,8 @@ spec fn is_valid_row(row: [F64?], width: Int) -> Bool {
   }
 }
 
+pub spec fn Model.takes(self, rows: [List<F64?>]) -> Bool { are_rows(rows, @forest.features.size) }
+
 spec fn are_rows(rows: [List<F64?>], width: Int) -> Bool {
   every row in rows { is_valid_row(row, width) }
 }
@@ -108,7 +110,7 @@ spec fn cells_of(row: [F64?]) -> [F64] {
 }
 
 // The score that the checked trees give a row by itself.
-pub spec fn Model.score_of(self, row: [F64?]) -> F64 { forest.score(@forest.trees, cells_of(row)) }
+spec fn Model.score_of(self, row: [F64?]) -> F64 { forest.score(@forest.trees, cells_of(row)) }
 
 // A row scores no less once one of its features has moved in the declared direction.
 pub proof fn moving_up_never_costs(model: Model, row: [F64?], feature: Size, to: F64) {
@@ -139,18 +141,22 @@ pub proof fn missing_goes_the_default_way(model: Model, tree: Size, at: Size, ro
   }
 }
 
+// Whether there's a score for each row. If the library did its part, each is that row's own score
+// by the checked trees, whatever else is in the batch.
+pub spec fn Model.has_scored(self, rows: [List<F64?>], scores: [F64]) -> Bool {
+  scores.size == rows.size
+    and if library.scored_by(@ensemble, @forest) {
+      every number, row in rows { identical(scores[number], @score_of(row)) }
+    }
+}
+
 // Returns a score for each row, in which none is a missing feature.
 pub fn Model.score(self, rows: [List<F64?>]) -> List<F64> {
-  claim if succeeds {
-    result.size == rows.size and are_rows(rows, @forest.features.size)
-  }
+  claim if succeeds { @takes(rows) and @has_scored(rows, result) }
+  claim if fails BadRow(_) { not @takes(rows) }
 
-  claim if fails BadRow(_) { not are_rows(rows, @forest.features.size) }
-
-  // Each score depends on its own row alone, and comes from the trees that were checked.
-  claim if succeeds and library.scored_by(@ensemble, @forest) {
-    every number, row in rows { identical(result[number], @score_of(row)) }
-  }
+  claim if fails LibraryDown(_) { @takes(rows) }
+  claim Library.predict.calls.size <= max_attempts
 
   cells = flatten(rows, @forest.features.size)
   despite_crashes(() => {
