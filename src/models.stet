@@ -39,6 +39,16 @@ pub fn Model.load(file: [u8]) -> Model {
     }
   }
 
+  // A file that the library could read is only refused for a real fall, which the reason describes.
+  claim if fails Refusal(refusal) {
+    Library.forest returned :failed(_)
+      or any Library.forest(_) returned :ok(found) {
+        any violation: monotone.Violation {
+          violation.is_real(found) and refusal.reason == explain(violation, found)
+        }
+      }
+  }
+
   // After a crash, the ensemble is opened again from these same bytes. Were the library given a
   // path instead, it could find a model there that was never checked.
   ensemble = reopen.after_crash(() => {

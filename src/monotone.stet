@@ -12,11 +12,59 @@ import ./forest {
 // `after`.
 pub data Violation { tree: Size, split: Size, feature: Size, before: F64, after: F64 }
 
+// Whether two rows go down together from the node `at` to the split `fork`, and part there.
+spec fn diverge_at(nodes: [Node], at: Int, row: [F64], other: [F64], fork: Int) -> Bool {
+  decreases nodes.size - at
+
+  if not (0 <= at < nodes.size) { return false }
+  :split(split) = nodes[at] else return false
+  if split.feature >= row.size or split.feature >= other.size { return false }
+  left = forest.goes_left(split, row[split.feature])
+  if left != forest.goes_left(split, other[split.feature]) { return at == fork }
+  next = if left { split.left } else { split.right }
+  at < next < nodes.size and diverge_at(nodes, next, row, other, fork)
+}
+
+// Whether two rows show, from the node `at` down, the very fall that the violation describes.
+spec fn Violation.is_shown_by(
+  self,
+  features: [Feature],
+  nodes: [Node],
+  at: Int,
+  row: [F64],
+  better: [F64],
+) -> Bool {
+  forest.is_better_row(features, row, better, @feature)
+    and diverge_at(nodes, at, row, better, @split)
+    and identical(value_from(nodes, at, row), @before)
+    and identical(value_from(nodes, at, better), @after)
+    and @after < @before
+}
+
+// Whether the named split is on the named feature, and some rows do fall by crossing it.
+pub spec fn Violation.is_real(self, model: Forest) -> Bool {
+  @tree < model.trees.size
+    and splits_on(model.trees[@tree].nodes, @split, @feature)
+    and any row: List<F64>, better: List<F64> {
+      @is_shown_by(model.features, model.trees[@tree].nodes, 0, row, better)
+    }
+}
+
+spec fn splits_on(nodes: [Node], at: Size, feature: Size) -> Bool {
+  at < nodes.size and nodes[at] is :split(split) and split.feature == feature
+}
+
 // Fails with the first Violation, if there is one.
 pub fn verify(model: Forest) {
   require model.is_well_formed()
 
   claim if succeeds { forest.is_monotone(model) }
+
+  // No model of monotone trees is refused, and a refusal names a real fall.
+  claim succeeds
+    == every tree in model.trees { forest.tree_is_monotone(model.features, tree.nodes) }
+  claim if fails Violation(found) { found.is_real(model) }
+  claim terminates
 
   var region = List.filled(model.features.size, Range.whole())
   for number, tree in model.trees {
@@ -66,12 +114,28 @@ spec fn is_in(region: [Range], row: [F64]) -> Bool {
   row.size == region.size and every feature in 0..row.size { region[feature].has(row[feature]) }
 }
 
+// Whether a region has a row, and only has rows that a caller could send. The check never enters
+// any other region, which is why each fall that it finds is real.
+spec fn is_inhabited(region: [Range]) -> Bool {
+  every range in region { range.is_inhabited() }
+}
+
+spec fn Range.is_inhabited(self) -> Bool {
+  not @is_empty() and not @above.is_nan() and @up_to <= F64.max_value()
+}
+
+spec fn some_row_in(region: [Range]) -> [F64] {
+  claim if is_inhabited(region) { is_in(region, result) }
+
+  region.map(range => if range.above < range.up_to { range.up_to } else { F64.nan() })
+}
+
 // The values that a split sends to one side.
 fn Range.part(self, split: Split, side: Side) -> Range {
   proved require not split.threshold.is_nan()
 
   claim every cell: F64 {
-    if @has(cell) and forest.goes_left(split, cell) == (side == :left) { result.has(cell) }
+    result.has(cell) == (@has(cell) and forest.goes_left(split, cell) == (side == :left))
   }
 
   may_be_missing = @may_be_missing and split.missing_goes_left == (side == :left)
@@ -84,10 +148,10 @@ fn Range.part(self, split: Split, side: Side) -> Range {
 // The lowest and highest leaves below a node, whether or not a row can reach them.
 data Bounds { lowest: F64, highest: F64 }
 
-// Whether a node's bounds cover its own value, or its children's bounds.
+// Whether a node's bounds are its own value, or cover its children's bounds.
 spec fn covers(nodes: [Node], bounds: [Bounds], at: Int) -> Bool {
   0 <= at < nodes.size and bounds.size == nodes.size and match nodes[at] {
-    :leaf(value) => bounds[at].lowest <= value <= bounds[at].highest
+    :leaf(value) => bounds[at].lowest == value and bounds[at].highest == value
     :split(split) => split.left < nodes.size
       and split.right < nodes.size
       and bounds[at].lowest <= bounds[split.left].lowest
@@ -123,7 +187,7 @@ type Walk { number: Size, features: [Feature], nodes: [Node], bounds: List<Bound
   claim @bounds.size == @nodes.size and every at in 0..@nodes.size { covers(@nodes, @bounds, at) }
 
 spec fn Walk.fits(self, at: Size, region: [Range]) -> Bool {
-  at < @nodes.size and region.size == @features.size
+  at < @nodes.size and region.size == @features.size and is_inhabited(region)
 }
 
 proof fn stays_in_bounds(walk: Walk, at: Size) {
@@ -146,9 +210,14 @@ proof fn stays_in_bounds(walk: Walk, at: Size) {
 // `to`.
 data Crossing { split: Size, feature: Size, range: Range, to: Size }
 
+spec fn Violation.is_at(self, tree: Size, split: Size, feature: Size) -> Bool {
+  @tree == tree and @split == split and @feature == feature and @after < @before
+}
+
 // Checks every split from `at` down that a row of the region can reach.
 fn Walk.verify_subtree(self, at: Size, edit region: List<Range>) {
   proved require @fits(at, region)
+  decreases @nodes.size - at
 
   claim if succeeds { identical(region, old region) }
   claim if succeeds {
@@ -159,6 +228,16 @@ fn Walk.verify_subtree(self, at: Size, edit region: List<Range>) {
         value_from(@nodes, at, row) <= value_from(@nodes, at, better)
       }
     }
+  }
+
+  claim if fails Violation(found) {
+    found.tree == @number
+      and splits_on(@nodes, found.split, found.feature)
+      and any row: List<F64>, better: List<F64> {
+        is_in(old region, row)
+          and is_in(old region, better)
+          and found.is_shown_by(@features, @nodes, at, row, better)
+      }
   }
 
   :split(split) = @nodes[at] else return
@@ -201,6 +280,18 @@ fn Walk.verify_split(
     }
   }
 
+  claim if fails Violation(found) {
+    found.is_at(@number, at, split.feature) and any row: List<F64>, moved: List<F64> {
+      is_in(old region, row)
+        and is_in(old region, moved)
+        and differs_only_in(row, moved, split.feature)
+        and is_number_on(worse, split, row[split.feature])
+        and is_number_on(better, split, moved[split.feature])
+        and identical(value_from(@nodes, child(split, worse), row), found.before)
+        and identical(value_from(@nodes, child(split, better), moved), found.after)
+    }
+  }
+
   range = region[split.feature]
 
   // A missing value is neither higher nor lower than another, so it takes no part in a crossing.
@@ -218,6 +309,8 @@ fn Walk.verify_split(
 // Follows the region's rows from `at` to each leaf that they reach before the crossing.
 fn Walk.verify_crossing(self, at: Size, crossing: Crossing, edit region: List<Range>) {
   proved require @fits(at, region) and crossing.to < @nodes.size and crossing.feature < region.size
+  proved require crossing.range.is_inhabited()
+  decreases @nodes.size - at
 
   claim if succeeds { identical(region, old region) }
   claim if succeeds {
@@ -230,6 +323,17 @@ fn Walk.verify_crossing(self, at: Size, crossing: Crossing, edit region: List<Ra
     }
   }
 
+  claim if fails Violation(found) {
+    found.is_at(@number, crossing.split, crossing.feature)
+      and any row: List<F64>, moved: List<F64> {
+        is_in(old region, row)
+          and differs_only_in(row, moved, crossing.feature)
+          and crossing.range.has(moved[crossing.feature])
+          and identical(value_from(@nodes, at, row), found.before)
+          and identical(value_from(@nodes, crossing.to, moved), found.after)
+      }
+  }
+
   proof stays_in_bounds(self, at)
   proof stays_in_bounds(self, crossing.to)
   if @bounds[at].highest <= @bounds[crossing.to].lowest { return }
@@ -237,6 +341,16 @@ fn Walk.verify_crossing(self, at: Size, crossing: Crossing, edit region: List<Ra
     :leaf(before) => {
       range = region[crossing.feature]
       region[crossing.feature] = crossing.range
+
+      // Any row after the crossing can be moved back, to one that reaches this leaf.
+      spec back = some_row_in(old region)[crossing.feature]
+      prove every moved: List<F64> {
+        if is_in(region, moved) {
+          row = moved.with_item_at(crossing.feature, back)
+          is_in(old region, row) and differs_only_in(row, moved, crossing.feature)
+        }
+      }
+
       @verify_floor(crossing.to, before, crossing, edit region)
       region[crossing.feature] = range
     }
@@ -259,7 +373,8 @@ fn Walk.verify_crossing(self, at: Size, crossing: Crossing, edit region: List<Ra
 
 // Checks that from `at`, no row of the region reaches a leaf that's lower than `before`.
 fn Walk.verify_floor(self, at: Size, before: F64, crossing: Crossing, edit region: List<Range>) {
-  proved require @fits(at, region)
+  proved require @fits(at, region) and before.is_finite()
+  decreases @nodes.size - at
 
   claim if succeeds { identical(region, old region) }
   claim if succeeds {
@@ -268,7 +383,16 @@ fn Walk.verify_floor(self, at: Size, before: F64, crossing: Crossing, edit regio
     }
   }
 
+  claim if fails Violation(found) {
+    found.is_at(@number, crossing.split, crossing.feature)
+      and identical(found.before, before)
+      and any row: List<F64> {
+        is_in(old region, row) and identical(value_from(@nodes, at, row), found.after)
+      }
+  }
+
   proof stays_in_bounds(self, at)
+  prove is_in(region, some_row_in(region))
   if before <= @bounds[at].lowest { return }
   match @nodes[at] {
     :leaf(after) => fail Violation {
