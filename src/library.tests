@@ -1,6 +1,7 @@
 import random
-import ./forest { Feature, Split }
+import ./forest { Constraint, Feature, Node, Split }
 import ./sketches
+import ./trainer
 
 const credit: [u8] = embed "../examples/credit.txt"
 
@@ -44,6 +45,33 @@ test "a model's features and trees are read" {
     :leaf(640.0),
   ]
   expect forest_in(credit.replace("\n", "\r\n")) == found
+}
+
+// The nodes that the library should report for a trainer's tree.
+fn nodes_of(tree: trainer.Tree) -> List<Node> {
+  splits = tree.splits.map(split => Node.split(Split {
+    feature: split.feature,
+    threshold: trainer.number(split.threshold),
+    missing_goes_left: split.sends_left(none),
+    left: position_of(split.left, tree),
+    right: position_of(split.right, tree),
+  }))
+
+  splits + tree.leaves.map(value => Node.leaf(value))
+}
+
+fn position_of(child: Int, tree: trainer.Tree) -> Size {
+  if child >= 0 { child } else { tree.splits.size - 1 - child }
+}
+
+// A refusal gives a split's position, so that has to be its number in the file.
+test "a trainer's file is read exactly, and its splits keep their numbers" (seed: u32) {
+  var rng = random.new(seed)
+  model = trainer.random_model(edit rng)
+  found = forest_in(model.file())
+  expect found.trees.map(tree => tree.nodes) == model.trees.map(tree => nodes_of(tree))
+  expect found.features.map(feature => feature.constraint)
+    == model.constraints.map(sign => [Constraint.decreasing, :free, :increasing][sign + 1])
 }
 
 test "a split that was trained with no missing values defaults to the way that 0 goes" {

@@ -3,6 +3,7 @@ import json
 import random
 import server/scenarios { CommandResult, becomes_true, run_command, start_command }
 import ./sketches
+import ./trainer
 
 const credit: Str = embed "../examples/credit.txt"
 const unfair: Str = embed "../examples/unfair.txt"
@@ -125,5 +126,53 @@ test "a served score is the plain one, and never falls as an increasing feature 
     expect scores == rows.map(row => sketches.score(trees, row))
     stride = rows.size / sketches.levels.size
     for at in stride..rows.size { expect scores[at - stride] <= scores[at] }
+  })
+}
+
+fn request_for(model: Str, rows: List<List<F64?>>) -> Text {
+  "\{\"model\":\"{model}\",\"rows\":{json.encode(rows)}}\n"
+}
+
+fn scores_in(answer: Str) -> List<F64> { json.parse(answer).at("scores").decode<List<F64>>() }
+
+test "a trainer's models are each served with their own scores, in a batch or row by row" (
+  seed: u32,
+) with scenarios {
+  var rng = random.new(seed), input = "", expected = List<List<F64>>()
+  trained = [("a", trainer.random_model(edit rng)), ("b", trainer.random_model(edit rng))]
+  for (name, model) in trained {
+    rows = model.random_rows(edit rng, 20)
+    for batch in [rows] + rows.map(row => List.filled(1, row)) {
+      input.add(request_for(name, batch))
+      expected.push(batch.map(row => model.score(row)))
+    }
+  }
+
+  with_tool(() => {
+    for (name, model) in trained { scenarios.write_file(name, model.file()) }
+    result = run_command("serve a unfair.txt b", input)
+    expect result.stdout.lines().map(answer => scores_in(answer)) == expected
+  })
+}
+
+test "a refusal numbers a split as the trainer did, and gives its tiny threshold in full"
+    with scenarios {
+  // Split 2 is the root's left child, so a walk from the left would meet it second.
+  splits = [
+    trainer.Split { feature: 1, threshold: "1.5", decision_type: 2, left: 2, right: 1 },
+    trainer.Split { feature: 0, threshold: "1.5", decision_type: 8, left: -2, right: -3 },
+    trainer.Split {
+      feature: 0,
+      threshold: "1.0000000180025095e-35",
+      decision_type: 0,
+      left: -1,
+      right: -4,
+    },
+  ]
+
+  tree = trainer.Tree { splits, leaves: [0.25, 1.0, 2.0, 0.125] }
+  with_tool(() => {
+    expect verdict_on(trainer.Model { constraints: [1, 0], trees: [tree] }.file())
+      == "m: refused: tree 0, split 2, feature 0 (Column_0): raising it above 1.0000000180025095e-35 can lower the tree's output from 0.25 to 0.125\n"
   })
 }
