@@ -109,6 +109,14 @@ test "a file with a part missing is refused" {
   expect complaint("tree\n", "") == "the file isn't a LightGBM text model"
 }
 
+test "a file is refused if it has lost a whole tree, or gained one" {
+  with_sizes = "label_index=0\ntree_sizes="
+  expect complaint("label_index=0", with_sizes + "171 175") == "none"
+  expect complaint("label_index=0", with_sizes + "171 175 180")
+    == "tree_sizes has 3 values, but needs 2"
+  expect complaint("label_index=0", with_sizes + "171") == "tree_sizes has 1 values, but needs 2"
+}
+
 test "no declared constraint is overlooked" {
   declared = "monotone_constraints=1 -1 0"
   expect complaint(declared, "monotone_constraints=1 -1")

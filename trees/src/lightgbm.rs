@@ -30,7 +30,7 @@ pub fn parse(file: &[u8]) -> Result<Ensemble, String> {
 
     // The header and each tree make one section, whose first line is its title.
     let sections: Vec<&[&str]> = body.chunk_by(|_, next| !next.starts_with("Tree=")).collect();
-    let features = parse_header(&sections[0][1..])?;
+    let features = parse_header(&sections[0][1..], sections.len() - 1)?;
     check_training_constraints(trailer, &features)?;
 
     let mut trees = Vec::new();
@@ -83,7 +83,7 @@ impl<'a> Fields<'a> {
     }
 }
 
-fn parse_header(lines: &[&str]) -> Result<Vec<Feature>, String> {
+fn parse_header(lines: &[&str], tree_count: usize) -> Result<Vec<Feature>, String> {
     let fields = Fields::new(lines)?;
     if let Some(name) = fields.0.keys().find(|name| !HEADER_FIELDS.contains(name)) {
         return Err(format!("{name} isn't supported"));
@@ -93,6 +93,11 @@ fn parse_header(lines: &[&str]) -> Result<Vec<Feature>, String> {
     }
     if fields.one::<u32>("num_class")? != 1 || fields.one::<u32>("num_tree_per_iteration")? != 1 {
         return Err("a model with several outputs isn't supported".into());
+    }
+
+    // Only this shows that a last tree was lost. The sizes themselves change with the line endings.
+    if fields.get("tree_sizes").is_some() {
+        fields.list::<usize>("tree_sizes", tree_count)?;
     }
 
     let width = fields.one::<u32>("max_feature_idx")? as usize + 1;
