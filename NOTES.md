@@ -26,6 +26,7 @@
 - A file is refused if it's damaged, has a header field that the scorer doesn't know, has a constraint
   in its training parameters that its header lacks, or has leaves so large that a score could overflow.
 - If a file has `tree_sizes`, it has to list one size for each tree. The sizes aren't compared.
+- A file is refused if a tree has over 131,072 leaves, which is LightGBM's own limit.
 - A refused model doesn't stop the others from being served. A request for it gets the refusal.
 - One bad row fails its whole batch. A request with an unknown field is an error, as is a blank line.
 - Each file is read once, at the start. To serve a new version, restart the server.

@@ -104,3 +104,8 @@ expect_verdict("a tree of 131,072 leaves", [grid], "accepted")
 expect_verdict("the deepest tree", [chain(131_071, 0, 131_069.5)], "refused: tree 0, split 131070,")
 expect_verdict("deep before a split", [(0, 0.0, True, chain(131_070, 20, 2e6), 1e6)], "refused: tree 0, split 0,")
 expect_verdict("deep after a split", [(0, 0.0, True, 0.0, chain(131_070, 20, -1.0))], "refused: tree 0, split 0,")
+
+# A deeper tree could overflow the check's stack, and take the other models down with it.
+for leaves in [131_073, 3_000_000]:
+    too_deep = chain(leaves - 1, 0, float(leaves))
+    expect_verdict(f"a chain of {leaves:,} leaves", [too_deep], f"refused: tree 0: it has {leaves} leaves, but")

@@ -18,6 +18,9 @@ const HEADER_FIELDS: [&str; 10] = [
     "tree_sizes",
 ];
 
+/// LightGBM's own limit. It also limits a tree's depth, and so the stack that checking it takes.
+const MAX_LEAVES: usize = 131_072;
+
 /// Returns the ensemble, or says what's wrong with the file.
 pub fn parse(file: &[u8]) -> Result<Ensemble, String> {
     let text = std::str::from_utf8(file).map_err(|_| "the file isn't UTF-8")?;
@@ -147,6 +150,9 @@ fn parse_tree(lines: &[&str], width: usize) -> Result<Tree, String> {
     let leaf_count: usize = fields.one("num_leaves")?;
     let split_count = leaf_count.checked_sub(1).ok_or("num_leaves can't be 0")?;
     let leaves: Vec<f64> = fields.list("leaf_value", leaf_count)?;
+    if leaves.len() > MAX_LEAVES {
+        return Err(format!("it has {leaf_count} leaves, but the most allowed is {MAX_LEAVES}"));
+    }
     let features: Vec<usize> = fields.list("split_feature", split_count)?;
     let thresholds: Vec<f64> = fields.list("threshold", split_count)?;
     let decision_types: Vec<u8> = fields.list("decision_type", split_count)?;
