@@ -55,6 +55,14 @@ test "a missing file or a wrong command line exits with 2" with scenarios {
   })
 }
 
+test "if the library fails on a model as it's loaded, nothing is served" with scenarios {
+  with_tool(() => {
+    Library.forest.answer_next(:malformed)
+    expect run_command("serve credit.txt", input: request_for("credit.txt", [[1.0, 2.0, 3.0]]))
+      == CommandResult { exit_code: 2, stderr: "scorer: credit.txt: the tree library failed\n" }
+  })
+}
+
 // What a server of both example models answers to one line.
 fn answer_to(line: Str) -> Text {
   result = run_command("serve credit.txt unfair.txt", input: "{line}\n")

@@ -1,10 +1,10 @@
 #!/usr/bin/env python3
-"""Crashes the tree library under the built server, and checks that every answer stays the same."""
-import json, os, pathlib, shutil, signal, subprocess, time
+"""Crashes the tree library under the built server, and checks that every score stays the same."""
+import json, os, pathlib, select, shutil, signal, subprocess, time
 
 EXAMPLES = pathlib.Path(__file__).resolve().parent.parent / "examples"
 ROWS = [[30000, 0, 22], [95000, None, 40]]
-SCORES = {"credit.txt": [567.5, 661.25], "other.txt": [487.5, 661.25]}
+SCORES = {"credit.txt": [567.5, 661.25], "other.txt": [487.5, 661.25], "slow.txt": [30000, 50000]}
 signal.alarm(120)
 
 
@@ -22,8 +22,8 @@ def signal_library(kind):
     return pid
 
 
-def send(model):
-    print(json.dumps({"model": model, "rows": ROWS}), file=server.stdin, flush=True)
+def send(model, rows=ROWS):
+    print(json.dumps({"model": model, "rows": rows}), file=server.stdin, flush=True)
 
 
 def expect_scores(model):
@@ -31,14 +31,54 @@ def expect_scores(model):
     assert answer and json.loads(answer) == {"scores": SCORES[model]}, answer
 
 
-def expect_both_models():
+def expect_every_model():
     for model in SCORES:
         send(model)
         expect_scores(model)
 
 
+def slow_model(depth):
+    """One long chain of splits, all of which a row of large numbers goes down."""
+    fields = {
+        "num_leaves": [depth + 1],
+        "split_feature": [0] * depth,
+        "threshold": range(depth),
+        "decision_type": [8] * depth,
+        "left_child": [~leaf for leaf in range(depth)],
+        "right_child": [*range(1, depth), ~depth],
+        "leaf_value": range(depth + 1),
+    }
+    lines = [f"{name}={' '.join(map(str, values))}" for name, values in fields.items()]
+    return credit.partition("Tree=0")[0] + "\n".join(["Tree=0", *lines, "end of trees"])
+
+
+def cpu_seconds(pid):
+    user, system = pathlib.Path(f"/proc/{pid}/stat").read_text().rpartition(")")[2].split()[11:13]
+    return (int(user) + int(system)) / os.sysconf("SC_CLK_TCK")
+
+
+def kill_until_answered(work_seconds):
+    """Kills each of the library's processes once it has done that much work. Returns how many."""
+    killed = set()
+    while not select.select([server.stdout], [], [], 0.001)[0]:
+        try:
+            pid = library_of(server.pid)
+            if ".foreign" in os.readlink(f"/proc/{pid}/exe") and cpu_seconds(pid) >= work_seconds:
+                os.kill(pid, signal.SIGKILL)
+                killed.add(pid)
+        except (FileNotFoundError, ProcessLookupError):
+            pass  # The last one has gone, and the next has yet to start.
+    return len(killed)
+
+
+def expect_failure():
+    answer = server.stdout.readline()
+    assert answer and json.loads(answer) == {"error": "the tree library failed"}, answer
+
+
 credit = (EXAMPLES / "credit.txt").read_text()
 pathlib.Path("credit.txt").write_text(credit)
+pathlib.Path("slow.txt").write_text(slow_model(50_000))
 os.mkfifo("other.txt")
 command = [os.environ["PROGRAM"], "serve", *SCORES]
 server = subprocess.Popen(command, stdin=subprocess.PIPE, stdout=subprocess.PIPE, text=True)
@@ -49,7 +89,7 @@ with open("other.txt", "w") as pipe:
     while os.path.exists(f"/proc/{pid}"):
         time.sleep(0.01)
     pipe.write(credit.replace("580", "500"))
-expect_both_models()
+expect_every_model()
 
 # What's on the disk now was never checked, so a reload mustn't pick it up.
 shutil.copy(EXAMPLES / "unfair.txt", "credit.txt")
@@ -59,7 +99,7 @@ os.remove("other.txt")
 for pause in [0.2, 0] * 10:
     signal_library(signal.SIGKILL)
     time.sleep(pause)
-    expect_both_models()
+    expect_every_model()
 
 # It dies with a batch in hand. Stopping it first keeps it from answering too soon.
 for model in SCORES:
@@ -68,7 +108,23 @@ for model in SCORES:
     time.sleep(0.2)
     os.kill(pid, signal.SIGKILL)
     expect_scores(model)
-    expect_both_models()
+    expect_every_model()
+
+# It dies on every try of a batch, which would take it far longer than it's given. Only that batch
+# fails, and its scores never turn up as a later one's.
+slow_rows = [[1e9, 0, 0]] * 200_000
+send("slow.txt", slow_rows)
+kills = kill_until_answered(0.5)
+expect_failure()
+assert kills == 5, kills
+expect_every_model()
+
+# The same, but each new process dies as it starts, or as the model is being reopened.
+for work_seconds in [0, 0.01] * 3:
+    send("slow.txt", slow_rows)
+    kill_until_answered(work_seconds)
+    expect_failure()
+    expect_every_model()
 
 server.stdin.close()
 assert server.wait() == 0
