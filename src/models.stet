@@ -1,9 +1,10 @@
 // Models that have passed the check. Only this module may call the library.
 import reopen
 import tasks
-import ./forest { Constraint, Forest, value_from }
+import ./forest { Constraint, Forest, Node, value_from }
 import ./library { Ensemble, Library }
 import ./monotone
+import ./probes
 
 pub type Model { ensemble: Ensemble, forest: Forest }
   // There's no such thing as a Model that breaks a declared constraint.
@@ -58,7 +59,53 @@ pub fn Model.load(file: [u8]) -> Model {
 
   found = despite_crashes(() => read_forest(ensemble))
   monotone.verify(found) catch violation { fail Refusal { reason: explain(violation, found) } }
-  Model { ensemble, forest: found }
+  model = Model { ensemble, forest: found }
+  model.try_out()
+  model
+}
+
+// The proofs assume that the library scores by the trees that it reported. Walking them again for
+// every row would make serving several times slower, so this only compares a few rows, once.
+fn Model.try_out(self) {
+  rows = probes.rows_for(@forest)
+  scores = @score(rows) catch BadRow(_) { panic("a probe is a valid row") }
+  if scores != rows.map(row => @walk_trees(row)) { fail LibraryDown {} }
+}
+
+fn Model.walk_trees(self, row: [F64?]) -> F64 {
+  proved require is_valid_row(row, @forest.features.size)
+
+  claim identical(result, @score_of(row))
+
+  var total = 0.0
+  for number, tree in @forest.trees {
+    invariant identical(total, forest.score(@forest.trees[..number], cells_of(row)))
+
+    total += walk(tree.nodes, row)
+  }
+
+  total
+}
+
+fn walk(nodes: [Node], row: [F64?]) -> F64 {
+  proved require forest.is_well_formed(nodes, row.size) and is_valid_row(row, row.size)
+
+  claim identical(result, value_from(nodes, 0, cells_of(row)))
+
+  var at: Size = 0
+  loop {
+    invariant at < nodes.size
+    invariant identical(value_from(nodes, at, cells_of(row)), value_from(nodes, 0, cells_of(row)))
+
+    match nodes[at] {
+      :leaf(value) => return value
+      :split(split) => {
+        goes_left =
+          row[split.feature].map(cell => cell <= split.threshold) else split.missing_goes_left
+        at = if goes_left { split.left } else { split.right }
+      }
+    }
+  }
 }
 
 // A call that crashes the library every time is given up on, so that it can't hold up the others.

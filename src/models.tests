@@ -1,6 +1,7 @@
 import sim
 import ./forest { Feature, Split, Tree }
 import ./library { Library }
+import ./sketches
 
 const credit: [u8] = embed "../examples/credit.txt"
 
@@ -19,6 +20,15 @@ test "a split outside the width, or a leaf that isn't finite, is stopped as it l
   expect Model.load(credit) fails LibraryDown {}
 }
 
+test "a model isn't loaded if the library scores by other trees than the ones that it reports" {
+  // A leaf, a threshold by a hair, and a default direction.
+  (before, after) = each(("720", "721"), ("40000", "39999.99999999999"), ("=10 8", "=8 8"))
+  model = Model.load(credit.replace(before, after))
+  reported = model.forest
+  Library.forest.answer_next(:ok(reported))
+  expect Model.load(credit) fails LibraryDown {}
+}
+
 test "a batch is tried again after a wrong answer, and given up on in the end" {
   sim.allow_panics(2 * max_attempts)
   model = Model.load(credit)
@@ -31,4 +41,9 @@ test "a batch is tried again after a wrong answer, and given up on in the end" {
   for _ in 0..max_attempts { Library.predict.answer_next(:ok(wrong)) }
   expect model.score(rows) fails LibraryDown {}
   expect model.score(rows) == [567.5]
+}
+
+test "a model with no trees is loaded, and scores 0" {
+  model = Model.load(sketches.model_file([1, 0, 0], []))
+  expect model.score([[1.0, none, 3.0]]) == [0.0]
 }

@@ -1,0 +1,35 @@
+// Rows for trying out the library's scoring on a model, before that model is served.
+import random
+import ./forest { Forest }
+
+// Walking a row in Stet takes several times as long as it does in the library.
+const row_count = 32
+
+// Each feature is missing, on one of its thresholds or just above one, since that's where two ways
+// of walking a tree would disagree. A model always gets the same rows.
+pub fn rows_for(model: Forest) -> List<List<F64?>> {
+  require model.is_well_formed()
+
+  var rng = random.new(0)
+  List.filled_by(row_count, _ => random_row(model, edit rng))
+}
+
+fn random_row(model: Forest, edit rng: random.Rng) -> List<F64?> {
+  var row: List<F64?> = List.filled(model.features.size, none)
+  if model.trees.is_empty() { return row }
+
+  // Half of the nodes are splits, so this leaves about one feature in seven missing.
+  for _ in 0..4 * row.size {
+    nodes = model.trees[rng.below(model.trees.size)].nodes
+    :split(split) = nodes[rng.below(nodes.size)] else continue
+    value = if rng.chance(0.5) {
+      split.threshold
+    } else {
+      split.threshold.nextafter(F64.infinity())
+    }
+
+    if value.is_finite() { row[split.feature] = value }
+  }
+
+  row
+}
