@@ -159,7 +159,9 @@ proof fn rounding_keeps_order(total: F64, higher_total: F64, value: F64, higher_
 
   claim total + value <= higher_total + higher_value
 
-  // Raise one side of the sum, and then the other.
+  // Raise one side of the sum.
   prove total + value <= higher_total + value by bits
+
+  // Then raise the other.
   prove higher_total + value <= higher_total + higher_value by bits
 }

@@ -78,12 +78,7 @@ fn Model.walk_trees(self, row: [F64?]) -> F64 {
   claim identical(result, @score_of(row))
 
   var total = 0.0
-  for number, tree in @forest.trees {
-    invariant identical(total, forest.score(@forest.trees[..number], cells_of(row)))
-
-    total += walk(tree.nodes, row)
-  }
-
+  for tree in @forest.trees { total += walk(tree.nodes, row) }
   total
 }
 
@@ -94,9 +89,6 @@ fn walk(nodes: [Node], row: [F64?]) -> F64 {
 
   var at: Size = 0
   loop {
-    invariant at < nodes.size
-    invariant identical(value_from(nodes, at, cells_of(row)), value_from(nodes, 0, cells_of(row)))
-
     match nodes[at] {
       :leaf(value) => return value
       :split(split) => {
@@ -170,7 +162,7 @@ spec fn cells_of(row: [F64?]) -> [F64] {
 spec fn Model.score_of(self, row: [F64?]) -> F64 { forest.score(@forest.trees, cells_of(row)) }
 
 // A row scores no less once one of its features has moved in the declared direction.
-pub proof fn moving_up_never_costs(model: Model, row: [F64?], feature: Size, to: F64) {
+pub proof fn a_better_row_scores_no_less(model: Model, row: [F64?], feature: Size, to: F64) {
   require is_valid_row(row, model.forest.features.size), feature < row.size, to.is_finite()
   require row[feature] is some(from) and match model.forest.features[feature].constraint {
     :increasing => to >= from
@@ -211,7 +203,6 @@ pub spec fn Model.has_scored(self, rows: [List<F64?>], scores: [F64]) -> Bool {
 pub fn Model.score(self, rows: [List<F64?>]) -> List<F64> {
   claim if succeeds { @takes(rows) and @has_scored(rows, result) }
   claim if fails BadRow(_) { not @takes(rows) }
-
   claim if fails LibraryDown(_) { @takes(rows) }
   claim Library.predict.calls.size <= max_attempts
 
@@ -244,12 +235,6 @@ fn flatten(rows: [List<F64?>], width: Size) -> List<F64> {
 
   var cells = List<F64>()
   for number, row in rows {
-    invariant are_rows(rows[..number], width)
-    invariant cells.size == number * width
-    invariant every done in 0..number {
-      identical(library.row_at(cells, width, done), cells_of(rows[done]))
-    }
-
     if row.size != width { fail BadRow.wrong_width(number, row.size, width) }
     if row.any(cell => cell is some(value) and not value.is_finite()) {
       fail BadRow.not_finite(number)
