@@ -21,7 +21,8 @@ given, and `null` is a missing feature.
     {"scores":[567.5,661.25]}
 
 The exit code is 1 if `check` refuses any model or `serve` refuses them all, and 2 if the command
-line is wrong, reading or writing fails, or the library keeps crashing on a model as it's loaded.
+line is wrong, reading or writing fails, or the library keeps crashing on a model, or scores it
+wrongly, as it's loaded.
 
 ## Models
 A model is a text file from LightGBM's `save_model`, in version v3 or v4, and its
@@ -32,22 +33,47 @@ models with several outputs are refused.
 On one core, 1,000 trees of 255 leaves are checked in 0.3 s, and score 20,000 to 30,000 rows a second.
 
 ## How sure it is
-**Proved,** of the trees that the library reports for a file:
+The proofs begin with the trees that the library reports for a file, and with a request once it has
+been decoded. They end before the answer is written. Nothing is proved about the Rust.
+
+**Proved of those trees:**
+- A model passes the check exactly when each of its trees is monotone, and the check always ends.
 - In an accepted model, no row scores less when one declared feature moves in its declared direction.
   That holds for all finite values, whichever other features are missing, and despite rounding.
-  Only an accepted model can be asked for scores.
-- A batch's rows are refused exactly when one has the wrong width or a number that isn't finite.
+- A refusal for a broken constraint is real. There are two rows that differ only in the named feature,
+  part at the named split of the named tree, and reach the two outputs that it gives. The better row
+  gets the lower one. Putting that into words is only tested.
+- Every split of an accepted model is on a feature within its declared width.
 
-**Checked on every answer from the library:** each split's feature is within the declared width, each
-leaf is finite, and a batch gets one finite score for each row.
+**Proved of serving:**
+- Only an accepted model is asked for scores, and the library is asked about the very ensemble whose
+  trees were checked.
+- A batch's rows are refused exactly when one has the wrong width or a number that isn't finite.
+  Otherwise an accepted model gives a score for each row, unless scoring ends in "the tree library
+  failed". That this only happens when the library does fail is only tested.
+
+**Proved on one assumption,** that the library's `predict` gives each row that it's handed the sum of
+the leaves that it reaches in the reported trees (`scored_by` in src/library.stet):
+- Each served score is the one that the named model's checked trees give that row alone. So served
+  scores keep the constraints, don't depend on the rest of the batch, and follow a split's default
+  direction where its feature is missing.
+
+The assumption is tested, and is tried on each model as it loads. It isn't checked for each served
+row, since that made serving nearly four times as slow.
+
+**Checked at run time:**
+- On every answer from the library: each split's feature is within the declared width, each leaf is
+  finite, and a batch gets one finite score for each row.
+- As each model loads: the library's scores for 32 trial rows equal those of a walk of the checked
+  trees. That walk is proved.
 
 **Only tested:**
-- All of the Rust. It has to read a file rightly, and a served score has to come from the same trees
-  that were checked. Scores are compared with a plain walk of the trees, in batches and row by row,
-  with and without missing features.
-- That a model whose trees are each monotone is accepted, and that a refusal names a real fall. Both
-  are compared with a search of every row, on small random trees.
-- That the models survive a crash of the library, even if their files have since changed.
-- Reading requests and writing answers.
+- That the library reads a file rightly, and refuses a damaged or unsupported one.
+- That it scores by the trees that it read. Scores are compared with a plain walk, in batches and row
+  by row, with missing features, and with values on and beside the thresholds.
+- That the models survive a crash of the library, even if their files have since changed, and that
+  the server goes on after a batch on which every try crashes.
+- Keeping each model under its own file's name, reading requests, and writing verdicts and answers.
 
-The test models were written by hand or by the tests, and none came from LightGBM itself.
+Some test models imitate the trainer's files, with its numbering, fields and odd thresholds. But all
+were written by hand or by the tests, and none came from LightGBM itself.
