@@ -32,7 +32,7 @@
 - Each file is read once, at the start. To serve a new version, restart the server.
 - Before a model is accepted, the library scores 32 trial rows. If any score differs from the checked
   trees', the program says that the library failed, and exits with 2.
-- A call that the library crashes on, or answers wrongly, is tried 5 times in all. Then that batch gets
-  an error, and the server goes on.
+- A call that the library crashes on, or whose answer fails the checks that every answer gets, is
+  tried 5 times in all. Then that batch gets an error, and the server goes on.
 - If the library's process is killed from outside during start-up, just as it's being handed a file's
   bytes, the program exits with 101 before it has served anything. No tree code runs at that moment.

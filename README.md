@@ -37,12 +37,12 @@ The proofs begin with the trees that the library reports for a file, and with a 
 been decoded. They end before the answer is written. Nothing is proved about the Rust.
 
 **Proved of those trees:**
-- A model passes the check exactly when each of its trees is monotone, and the check always ends.
+- They pass the check of the constraints exactly when each tree is monotone, and that check ends.
 - In an accepted model, no row scores less when one declared feature moves in its declared direction.
   That holds for all finite values, whichever other features are missing, and despite rounding.
 - A refusal for a broken constraint is real. There are two rows that differ only in the named feature,
-  part at the named split of the named tree, and reach the two outputs that it gives. The better row
-  gets the lower one. Putting that into words is only tested.
+  part at the named split of the named tree, and reach the two outputs that it gives. Moving that
+  feature in its declared direction lowers the output. Putting that into words is only tested.
 - Every split of an accepted model is on a feature within its declared width.
 
 **Proved of serving:**
