@@ -1,10 +1,11 @@
 #!/usr/bin/env python3
 """Runs the built program on a large ensemble and batch, and on trees that are hard to check."""
-import json, os, random, subprocess, time
+import gc, json, os, random, subprocess, time
 
 WIDTH = 50
 SIGNS = [1, -1] * 5 + [0] * (WIDTH - 10)
 rng = random.Random(1)
+gc.disable()  # Collecting would take longer than building the deepest trees does.
 
 # A tree is a leaf's value, or (feature, threshold, whether missing goes left, left, right).
 
