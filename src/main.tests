@@ -47,6 +47,16 @@ test "verdicts on a decreasing feature, a damaged file and a model with no const
   })
 }
 
+test "a refusal doesn't blame a value at which the output rises" with scenarios {
+  // Above 10 the output is 5. At 10 it's 9, and it only falls to 0 at 5 or below.
+  low: sketches.Sketch = :fork(sketches.Test { feature: 0, threshold: 5.0 }, :leaf(0.0), :leaf(9.0))
+  tree: sketches.Sketch = :fork(sketches.Test { feature: 0, threshold: 10.0 }, low, :leaf(5.0))
+  with_tool(() => {
+    expect verdict_on(sketches.model_file([-1, 0, 0], [tree]))
+      == "m: refused: tree 0, split 0, feature 0 (a): lowering it to 10 or below can lower the tree's output from 5 to 0\n"
+  })
+}
+
 test "a missing file or a wrong command line exits with 2" with scenarios {
   with_tool(() => {
     expect run_command("check x")
