@@ -1,7 +1,9 @@
+import random
 import sim
 import ./forest { Feature, Split, Tree }
 import ./library { Library }
 import ./sketches
+import ./trainer
 
 const credit: [u8] = embed "../examples/credit.txt"
 
@@ -46,4 +48,48 @@ test "a batch is tried again after a wrong answer, and given up on in the end" {
 test "a model with no trees is loaded, and scores 0" {
   model = Model.load(sketches.model_file([1, 0, 0], []))
   expect model.score([[1.0, none, 3.0]]) == [0.0]
+}
+
+// Whether a value is one of those meant by words such as "above 1", "to 1" or "to 1 or below".
+fn is_meant_by(words: Str, value: F64) -> Bool {
+  match words.words().list() {
+    ["above", limit] => value > trainer.number(limit)
+    ["to", limit] => value == trainer.number(limit)
+    ["to", limit, "or", "below"] => value <= trainer.number(limit)
+    else => panic("unknown words: {words}")
+  }
+}
+
+fn between(text: Str, start: Str, end: Str) -> Str {
+  (_, some(rest)) = text.cut_text(start) else panic("there's no {start} in {text}")
+  rest.cut_text(end).0
+}
+
+// Whether some row falls as a refusal says that it can, when it's changed as the refusal says.
+fn can_reproduce(reason: Str, tree: sketches.Sketch) -> Bool {
+  feature = between(reason, "feature ", " ").to_int() else panic("no feature is named")
+  is_raised = between(reason, "): ", " ") == "raising"
+  before = trainer.number(between(reason, "output from ", " "))
+  after = trainer.number(reason.cut_last(' ').1 else "")
+  targets = sketches.levels.filter(level => is_meant_by(between(reason, " it ", " can "), level))
+  sketches.all_rows().any(row => {
+    from = row[feature] else return false
+    tree.value(row) == before and targets.any(to => {
+      var moved = copy row
+      moved[feature] = to
+      (to > from) == is_raised and tree.value(moved) == after
+    })
+  })
+}
+
+test "a reader who does what a refusal says can see the fall that it gives" (seed: u32) {
+  var rng = random.new(seed)
+  for _ in 0..20 {
+    tree = sketches.random_tree(edit rng, 3)
+    constraints = List.filled_by(sketches.width, _ => rng.below(3) - 1)
+    _ = Model.load(sketches.model_file(constraints, [tree])) catch Refusal(refusal) {
+      expect can_reproduce(refusal.reason, tree)
+      continue
+    }
+  }
 }
