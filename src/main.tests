@@ -39,7 +39,7 @@ test "verdicts on a decreasing feature, a damaged file and a model with no const
     with scenarios {
   with_tool(() => {
     expect verdict_on(credit.replace("720 640", "720 730"))
-      == "m: refused: tree 0, split 1, feature 1 (debt): lowering it to 15000 can lower the tree's output from 730 to 720\n"
+      == "m: refused: tree 0, split 1, feature 1 (debt): lowering it to 15000 or below can lower the tree's output from 730 to 720\n"
     expect verdict_on("") == "m: refused: the file isn't a LightGBM text model\n"
     expect verdict_on(unfair.replace("1 -1 0", "0 0 0").replace("1,-1,0", ""))
       == "m: accepted: 2 trees; nothing increasing; nothing decreasing\n"

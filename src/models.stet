@@ -125,9 +125,14 @@ fn explain(violation: monotone.Violation, found: Forest) -> Text {
   monotone.Violation { tree, split, feature, before, after } = violation
   :split(node) = found.trees[tree].nodes[split] else panic("a violation is at a split")
   declared = found.features[feature]
-  change = if declared.constraint == :increasing { "raising it above" } else { "lowering it to" }
+  change = if declared.constraint == :increasing {
+    "raising it above {node.threshold}"
+  } else {
+    "lowering it to {node.threshold} or below"
+  }
+
   "tree {tree}, split {split}, feature {feature} ({declared.name}): "
-    + "{change} {node.threshold} can lower the tree's output from {before} to {after}"
+    + "{change} can lower the tree's output from {before} to {after}"
 }
 
 pub type BadRow = wrong_width(row: Size, size: Size, width: Size) | not_finite(row: Size)
