@@ -1,7 +1,9 @@
 // These tests run the real main and the real library, on a simulated machine.
 import json
 import random
+import sim
 import server/scenarios { CommandResult, becomes_true, run_command, start_command }
+import ./library { Ensemble }
 import ./sketches
 import ./trainer
 
@@ -71,6 +73,54 @@ test "if the library fails on a model as it's loaded, nothing is served" with sc
     expect run_command("serve credit.txt", input: request_for("credit.txt", [[1.0, 2.0, 3.0]]))
       == CommandResult { exit_code: 2, stderr: "scorer: credit.txt: the tree library failed\n" }
   })
+}
+
+type Operation = open | forest | predict
+
+// The real library, except that one operation always crashes on a model that has five features.
+type CrashingLibrary { at: Operation }
+
+CrashingLibrary is Library {
+  fn open(self, file: [u8]) -> Library.open {
+    if @at == :open and file.contains("max_feature_idx=4") { panic("crashed") }
+    Ensemble.open(file)
+  }
+
+  fn forest(self, ensemble: Ensemble) -> Library.forest {
+    answer = ensemble.forest()
+    if @at == :forest and answer is :ok(found) and found.features.size == 5 { panic("crashed") }
+    answer
+  }
+
+  fn predict(self, ensemble: Ensemble, cells: [F64], row_count: Size) -> Library.predict {
+    if @at == :predict and cells.size == 5 * row_count { panic("crashed") }
+    ensemble.predict(cells, row_count)
+  }
+}
+
+test "wherever the library crashes on one model, the others keep their verdicts and scores"
+    with scenarios {
+  sim.allow_panics(10)
+  files = each("m credit.txt unfair.txt", "credit.txt m unfair.txt", "credit.txt unfair.txt m")
+  with Library = CrashingLibrary { at: each(Operation.all) } {
+    with_tool(() => {
+      scenarios.write_file("m", trainer.Model { constraints: [0, 0, 0, 0, 0], trees: [] }.file())
+      checked = run_command("check {files}")
+      expect checked.exit_code == 2
+        and checked.stdout.lines().sorted() == [
+          credit_verdict.trim(),
+          "m: not loaded: the tree library failed",
+          "unfair.txt: refused: {unfair_reason}",
+        ]
+
+      input = request_for("m", []) + request_for("credit.txt", [[30000.0, 0.0, 22.0]])
+      expect run_command("serve {files}", input) == CommandResult {
+        stdout: `{"error":"m wasn't loaded: the tree library failed"}`
+          + "\n\{\"scores\":[567.5]}\n",
+        stderr: checked.stdout,
+      }
+    })
+  }
 }
 
 // What a server of both example models answers to one line.
