@@ -8,6 +8,11 @@
 - **What is the default direction of a split that never saw a missing value in training?** LightGBM
   ignores such a split's `default_left` flag and sends a missing value the way that 0 goes. The
   scorer takes that way as the split's default direction, so that it scores as the trainer does.
+- **Does start-up have to survive every crash?** One call for each model can't be tried again, since
+  `reopen` has to make it in main's own task. It only hands over the file's bytes, and is rehearsed
+  first. But if the library is killed in that moment, or only just had the memory for the rehearsal,
+  the program exits with 101 before it has served anything. That breaks rule 6. Closing the gap means
+  reopening ensembles by hand, in place of `reopen`.
 
 ## Rules that must always hold
 1. A model that breaks a declared constraint is never used for a prediction. Raising an increasing
@@ -28,11 +33,11 @@
 - If a file has `tree_sizes`, it has to list one size for each tree. The sizes aren't compared.
 - A file is refused if a tree has over 131,072 leaves, which is LightGBM's own limit.
 - A refused model doesn't stop the others from being served. A request for it gets the refusal.
+  The same goes for a model that the library keeps crashing on, whose verdict is "not loaded".
 - One bad row fails its whole batch. A request with an unknown field is an error, as is a blank line.
 - Each file is read once, at the start. To serve a new version, restart the server.
 - Before a model is accepted, the library scores 32 trial rows. If any score differs from the checked
-  trees', the program says that the library failed, and exits with 2.
+  trees', the program says so and exits with 2, since no score of that library can be trusted.
 - A call that the library crashes on, or whose answer fails the checks that every answer gets, is
-  tried 5 times in all. Then that batch gets an error, and the server goes on.
-- If the library's process is killed from outside during start-up, just as it's being handed a file's
-  bytes, the program exits with 101 before it has served anything. No tree code runs at that moment.
+  tried 5 times in all. Then that batch gets an error, or that model isn't loaded, and the program
+  goes on.

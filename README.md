@@ -20,9 +20,11 @@ given, and `null` is a missing feature.
     $ echo '{"model":"examples/credit.txt","rows":[[30000,0,22],[95000,null,40]]}' | out/scorer serve examples/credit.txt
     {"scores":[567.5,661.25]}
 
-The exit code is 1 if `check` refuses any model or `serve` refuses them all, and 2 if the command
-line is wrong, reading or writing fails, or the library keeps crashing on a model, or scores it
-wrongly, as it's loaded.
+A model that the library keeps crashing on gets the verdict `not loaded`, and the others carry on.
+
+If `check` doesn't accept every model, or `serve` accepts none, the exit code is 2 if any was not
+loaded, and otherwise 1. It's also 2 if the command line is wrong, reading or writing fails, or the
+library scores a model wrongly as it's loaded.
 
 ## Models
 A model is a text file from LightGBM's `save_model`, in version v3 or v4, and its

@@ -6,8 +6,8 @@ import ./forest { Forest }
 pub foreign type Ensemble
 
 pub port Library {
-  // Hands a model's file to the library, which only reads it when it's first used. This call can't
-  // be isolated from a crash as the others are, so it does as little as it can.
+  // Hands a model's file to the library, which only reads it when it's first used. The call that
+  // makes a lasting ensemble can't be isolated from a crash, so it does as little as it can.
   Ensemble.open(file: [u8]) within forever -> Ensemble
 
   // Returns the ensemble's trees, or what's wrong with its file.

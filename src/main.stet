@@ -7,7 +7,7 @@ import cli
 import io
 import printf
 import ./library { Library }
-import ./models { LibraryDown, Model, Refusal, Verdict }
+import ./models { LibraryDown, Model, Refusal, Verdict, WrongScores }
 import ./requests
 
 // An ensemble is only asked for scores as part of a Model, which has passed the check.
@@ -30,7 +30,8 @@ fn load(file: cli.File) -> Verdict {
   model = Model.load(contents) catch e {
     match e {
       Refusal(refusal) => return :refused(refusal.reason)
-      LibraryDown(_) => fail Trouble { message: "{file}: the tree library failed" }
+      LibraryDown(_) => return :library_failed
+      WrongScores(_) => fail Trouble { message: "{file}: the tree library scores it wrongly" }
     }
   }
 
@@ -42,23 +43,31 @@ fn describe(file: cli.File, verdict: Verdict) -> Text {
   outcome = match verdict {
     :accepted(model) => "accepted: {model.summary()}"
     :refused(reason) => "refused: {reason}"
+    :library_failed => "not loaded: the tree library failed"
   }
 
   printf.replace_control_chars("{file.text()}: {outcome}")
+}
+
+// A command that reports several verdicts exits with the highest of their codes.
+table exit_code_for(verdict: Verdict) -> u8 {
+  :accepted(_)    => 0
+  :refused(_)     => 1
+  :library_failed => 2
 }
 
 fn check(files: [cli.File]) -> u8 {
   var exit_code: u8 = 0
   for file in files {
     verdict = load(file)
-    if verdict is :refused(_) { exit_code = 1 }
+    exit_code = max(exit_code, exit_code_for(verdict))
     io.write_stdout(describe(file, verdict) + "\n")
   }
 
   exit_code
 }
 
-// A refused model doesn't keep the others from being served.
+// A model that's refused, or that crashes the library, doesn't keep the others from being served.
 fn serve(files: [cli.File]) -> u8 {
   var verdicts = Map<Text, Verdict>()
   for file in files {
@@ -68,8 +77,9 @@ fn serve(files: [cli.File]) -> u8 {
     verdicts[file.text()] = verdict
   }
 
-  if verdicts.all((_, verdict) => verdict is :refused(_)) {
-    return io.report(1, "scorer: there's no model to serve")
+  if not verdicts.any((_, verdict) => verdict is :accepted(_)) {
+    exit_code = verdicts.map((_, verdict) => exit_code_for(verdict)).max() else panic("no files")
+    return io.report(exit_code, "scorer: there's no model to serve")
   }
 
   io.each_stdin_line(line => io.write_stdout(requests.answer(verdicts, line) + "\n"))

@@ -67,11 +67,24 @@ test "a missing file or a wrong command line exits with 2" with scenarios {
   })
 }
 
-test "if the library fails on a model as it's loaded, nothing is served" with scenarios {
+test "if the library fails on the only good model, the server exits with 2" with scenarios {
   with_tool(() => {
     Library.forest.answer_next(:malformed)
-    expect run_command("serve credit.txt", input: request_for("credit.txt", [[1.0, 2.0, 3.0]]))
-      == CommandResult { exit_code: 2, stderr: "scorer: credit.txt: the tree library failed\n" }
+    expect run_command("serve credit.txt unfair.txt", input: request_for("credit.txt", []))
+      == CommandResult {
+        exit_code: 2,
+        stderr: "credit.txt: not loaded: the tree library failed\nunfair.txt: refused: {unfair_reason}\n"
+          + "scorer: there's no model to serve\n",
+      }
+  })
+}
+
+test "if the library scores a model wrongly as it's loaded, nothing is served" with scenarios {
+  with_tool(() => {
+    Library.predict.answer_next(:ok(List.filled(32, 0.0)))
+    scenarios.write_file("m", credit)
+    expect run_command("serve m credit.txt", input: request_for("credit.txt", []))
+      == CommandResult { exit_code: 2, stderr: "scorer: m: the tree library scores it wrongly\n" }
   })
 }
 

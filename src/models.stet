@@ -21,8 +21,11 @@ pub type Model { ensemble: Ensemble, forest: Forest }
 pub data Refusal { reason: Text }
 pub data LibraryDown {}
 
-// A model, or the reason that it was refused.
-pub type Verdict = accepted(Model) | refused(Text)
+// The library's scores aren't those of the trees that it reported.
+pub data WrongScores {}
+
+// A model, or the reason that it can't be served.
+pub type Verdict = accepted(Model) | refused(Text) | library_failed
 
 // Fails with a Refusal if the file is damaged, or its model breaks a constraint. Only main's own
 // task may call this.
@@ -50,13 +53,13 @@ pub fn Model.load(file: [u8]) -> Model {
       }
   }
 
+  // `after_crash` has to run in main's own task, where a crash would end the program. So the file
+  // is first tried on an ensemble that's thrown away.
+  despite_crashes(() => { _trial = open(file) })
+
   // After a crash, the ensemble is opened again from these same bytes. Were the library given a
   // path instead, it could find a model there that was never checked.
-  ensemble = reopen.after_crash(() => {
-    :ok(opened) = Ensemble.open(file) else fail LibraryDown {}
-    opened
-  })
-
+  ensemble = reopen.after_crash(() => open(file))
   found = despite_crashes(() => read_forest(ensemble))
   monotone.verify(found) catch violation { fail Refusal { reason: explain(violation, found) } }
   model = Model { ensemble, forest: found }
@@ -69,7 +72,7 @@ pub fn Model.load(file: [u8]) -> Model {
 fn Model.try_out(self) {
   rows = probes.rows_for(@forest)
   scores = @score(rows) catch BadRow(_) { panic("a probe is a valid row") }
-  if scores != rows.map(row => @walk_trees(row)) { fail LibraryDown {} }
+  if scores != rows.map(row => @walk_trees(row)) { fail WrongScores {} }
 }
 
 fn Model.walk_trees(self, row: [F64?]) -> F64 {
@@ -111,6 +114,11 @@ fn despite_crashes<R: Copy + Owned, E: Copy>(call: concurrent fn() -> R fails E)
   }
 
   fail LibraryDown {}
+}
+
+fn open(file: [u8]) -> Ensemble {
+  :ok(opened) = Ensemble.open(file) else fail LibraryDown {}
+  opened
 }
 
 fn read_forest(ensemble: Ensemble) -> Forest {

@@ -28,7 +28,7 @@ test "a model isn't loaded if the library scores by other trees than the ones th
   model = Model.load(credit.replace(before, after))
   reported = model.forest
   Library.forest.answer_next(:ok(reported))
-  expect Model.load(credit) fails LibraryDown {}
+  expect Model.load(credit) fails WrongScores {}
 }
 
 test "a batch is tried again after a wrong answer, and given up on in the end" {

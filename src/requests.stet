@@ -32,6 +32,7 @@ fn respond(verdicts: Map<Text, Verdict>, line: [u8]) -> Answer {
   verdict = verdicts.get(request.model) else return :error("there's no model {request.model}")
   match verdict {
     :refused(reason) => :error("{request.model} was refused: {reason}")
+    :library_failed => :error("{request.model} wasn't loaded: the tree library failed")
     :accepted(model) => {
       scores = model.score(request.rows) catch e {
         return match e {
