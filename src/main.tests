@@ -59,6 +59,15 @@ test "a refusal doesn't blame a value at which the output rises" with scenarios 
   })
 }
 
+test "a constraint that's added at the end of a file isn't passed over" with scenarios {
+  declared = "monotone_constraints=1 -1 0\n"
+  unconstrained = unfair.replace(declared, "").replace("1,-1,0", "")
+  with_tool(() => {
+    expect verdict_on(unconstrained + declared)
+      == "m: refused: monotone_constraints is outside the header\n"
+  })
+}
+
 test "a missing file or a wrong command line exits with 2" with scenarios {
   with_tool(() => {
     expect run_command("check x")
