@@ -128,6 +128,22 @@ test "no declared constraint is overlooked" {
     == "monotone_constraints differs in the header and the parameters"
 }
 
+test "wherever a file declares its constraints, they're reported or the file is refused" (
+  seed: u32,
+) {
+  var rng = random.new(seed)
+  model = trainer.random_model(edit rng)
+  file = model.file()
+  declared = forest_in(file).features
+  declaration = file.lines().first_where(line => line.starts_with("monotone_constraints="))
+    else panic("the trainer declares them")
+
+  var lines = file.lines().filter(line => not line.contains("monotone_constraints"))
+  lines.insert(rng.below(lines.size + 1), declaration)
+  found = forest_in(lines.join("\n")) catch _ { return }
+  expect found.features == declared
+}
+
 test "kinds of model that would be scored wrongly are refused" {
   expect complaint("num_class=1", "num_class=3") == "a model with several outputs isn't supported"
   expect complaint("label_index=0", "average_output") == "average_output isn't supported"
