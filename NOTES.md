@@ -30,6 +30,8 @@
 - A model that declares no constraints is accepted, and its verdict says that it has none.
 - A file is refused if it's damaged, has a header field that the scorer doesn't know, has a constraint
   in its training parameters that its header lacks, or has leaves so large that a score could overflow.
+- A file is refused if it has a `monotone_constraints=` line below its header. Other unknown lines
+  there are skipped.
 - If a file has `tree_sizes`, it has to list one size for each tree. The sizes aren't compared.
 - A file is refused if a tree has over 131,072 leaves, which is LightGBM's own limit.
 - A refused model doesn't stop the others from being served. A request for it gets the refusal.

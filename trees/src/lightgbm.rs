@@ -34,6 +34,7 @@ pub fn parse(file: &[u8]) -> Result<Ensemble, String> {
     // The header and each tree make one section, whose first line is its title.
     let sections: Vec<&[&str]> = body.chunk_by(|_, next| !next.starts_with("Tree=")).collect();
     let features = parse_header(&sections[0][1..], sections.len() - 1)?;
+    check_no_stray_constraints(&lines[sections[0].len()..])?;
     check_training_constraints(trailer, &features)?;
 
     let mut trees = Vec::new();
@@ -124,6 +125,15 @@ impl FromStr for Constraint {
             _ => Err(()),
         }
     }
+}
+
+/// Unknown lines below the header are skipped, so constraints among them would go unchecked.
+fn check_no_stray_constraints(below_header: &[&str]) -> Result<(), String> {
+    let mut names = below_header.iter().filter_map(|line| Some(line.split_once('=')?.0));
+    if names.any(|name| name.trim() == "monotone_constraints") {
+        return Err("monotone_constraints is outside the header".into());
+    }
+    Ok(())
 }
 
 /// The training parameters after the trees repeat the constraints. One that's declared there and
