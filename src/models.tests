@@ -31,6 +31,16 @@ test "a model isn't loaded if the library scores by other trees than the ones th
   expect Model.load(credit) fails WrongScores {}
 }
 
+test "a wrong default direction is noticed in a model that has many unused features" {
+  split = trainer.Split { feature: 0, threshold: "1.5", decision_type: 8, left: -1, right: -2 }
+  tree = trainer.Tree { splits: [split], leaves: [1.0, 2.0] }
+  file = trainer.Model { constraints: List.filled(50, 0), trees: [tree] }.file()
+  model = Model.load(file.replace("decision_type=8", "decision_type=10"))
+  reported = model.forest
+  Library.forest.answer_next(:ok(reported))
+  expect Model.load(file) fails WrongScores {}
+}
+
 test "a batch is tried again after a wrong answer, and given up on in the end" {
   sim.allow_panics(2 * max_attempts)
   model = Model.load(credit)
