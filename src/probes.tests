@@ -1,0 +1,19 @@
+import ./forest { Feature, Split, Tree }
+
+fn one_split_on(feature: Size) -> Tree {
+  split = Split { feature, threshold: 1.5, missing_goes_left: true, left: 1, right: 2 }
+  Tree { nodes: [:split(split), :leaf(0.0), :leaf(1.0)] }
+}
+
+test "each feature is missing in some row, however the splits are shared out" (
+  last_feature: u8,
+  choices: List<u8>,
+) {
+  width = Int(last_feature) + 1
+  rows = rows_for(Forest {
+    features: List.filled(width, Feature { name: "a", constraint: :free }),
+    trees: choices.map(choice => one_split_on(Int(choice) % width)),
+  })
+
+  for feature in 0..width { expect rows.any(row => row[feature] is none) }
+}
