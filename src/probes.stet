@@ -5,20 +5,27 @@ import ./forest { Forest }
 // Walking a row in Stet takes several times as long as it does in the library.
 const row_count = 32
 
+// Each feature is left out of one row in this many, however often the trees split on it.
+const missing_period = 8
+
 // Each feature is missing, on one of its thresholds or just above one, since that's where two ways
 // of walking a tree would disagree. A model always gets the same rows.
 pub fn rows_for(model: Forest) -> List<List<F64?>> {
   require model.is_well_formed()
 
   var rng = random.new(0)
-  List.filled_by(row_count, _ => random_row(model, edit rng))
+  List.filled_by(row_count, number => {
+    var row = random_row(model, edit rng)
+    for feature in number % missing_period..row.size by missing_period { row[feature] = none }
+    row
+  })
 }
 
 fn random_row(model: Forest, edit rng: random.Rng) -> List<F64?> {
   var row: List<F64?> = List.filled(model.features.size, none)
   if model.trees.is_empty() { return row }
 
-  // Half of the nodes are splits, so this leaves about one feature in seven missing.
+  // Half of the nodes are splits, so this gives most of the features that are in use a value.
   for _ in 0..4 * row.size {
     nodes = model.trees[rng.below(model.trees.size)].nodes
     :split(split) = nodes[rng.below(nodes.size)] else continue
