@@ -52,7 +52,9 @@ been decoded. They end before the answer is written. Nothing is proved about the
   trees were checked.
 - A batch's rows are refused exactly when one has the wrong width or a number that isn't finite.
   Otherwise an accepted model gives a score for each row, unless scoring ends in "the tree library
-  failed". That this only happens when the library does fail is only tested.
+  failed". That only happens if every try at the batch was stopped, or the library gave an answer
+  with no scores. What stops a try isn't proved. A crash or a failed check does, and so does reaching
+  the scorer's own memory limit.
 
 **Proved on one assumption,** that the library's `predict` gives each row that it's handed the sum of
 the leaves that it reaches in the reported trees (`scored_by` in src/library.stet):

@@ -110,10 +110,16 @@ const max_attempts = 5
 // gives an answer that breaks the operation's guarded claim.
 fn despite_crashes<R: Copy + Owned, E: Copy>(call: concurrent fn() -> R fails E) -> R {
   for _ in 0..max_attempts {
-    return tasks.isolated(call) catch tasks.StopReport(_) { continue }
+    if try_once(call) is some(answer) { return answer }
   }
 
   fail LibraryDown {}
+}
+
+// Returns none if the call was stopped.
+fn try_once<R: Copy + Owned, E: Copy>(call: concurrent fn() -> R fails E) -> R? {
+  answer = tasks.isolated(call) catch tasks.StopReport(_) { return none }
+  some(answer)
 }
 
 fn open(file: [u8]) -> Ensemble {
@@ -218,6 +224,13 @@ pub fn Model.score(self, rows: [List<F64?>]) -> List<F64> {
   claim if fails BadRow(_) { not @takes(rows) }
   claim if fails LibraryDown(_) { @takes(rows) }
   claim Library.predict.calls.size <= max_attempts
+
+  // A batch is only given up on if each try was stopped, or the library gave an answer with no
+  // scores.
+  claim if fails LibraryDown(_) {
+    (try_once<List<F64>> returned none and try_once<List<F64>> never returned some(_))
+      or any Library.predict returned answer { answer is not :ok(_) }
+  }
 
   cells = flatten(rows, @forest.features.size)
   despite_crashes(() => {
