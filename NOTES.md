@@ -13,6 +13,13 @@
   first. But if the library is killed in that moment, or only just had the memory for the rehearsal,
   the program exits with 101 before it has served anything. That breaks rule 6. Closing the gap means
   reopening ensembles by hand, in place of `reopen`.
+- **How long may the library take?** There's no time limit, so a library that hangs without crashing
+  holds up every later request. A limit would have to allow for the largest honest batch.
+- **How large may a request be?** There's no limit, and a batch of short rows takes about 16 times
+  its own size in memory. A caller who isn't trusted could use up the machine's.
+- **Should an edited file be refused?** One that's still a valid model is checked and served as it
+  stands. Comparing each tree's length with `tree_sizes` would catch a lost digit, but would refuse
+  edits by hand, and there's no file from LightGBM here to confirm how it counts.
 
 ## Rules that must always hold
 1. A model that breaks a declared constraint is never used for a prediction. Raising an increasing
@@ -28,8 +35,9 @@
 - A value that equals a split's threshold goes left.
 - A missing value is neither higher nor lower than a number, so no constraint compares the two.
 - A model that declares no constraints is accepted, and its verdict says that it has none.
-- A file is refused if it's damaged, has a header field that the scorer doesn't know, has a constraint
-  in its training parameters that its header lacks, or has leaves so large that a score could overflow.
+- A file is refused if it's malformed, has a header field that the scorer doesn't know, has a
+  constraint in its training parameters that its header lacks, or has leaves so large that a score
+  could overflow.
 - A file is refused if it has a `monotone_constraints=` line below its header. Other unknown lines
   there are skipped.
 - If a file has `tree_sizes`, it has to list one size for each tree. The sizes aren't compared.

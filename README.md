@@ -33,6 +33,8 @@ sigmoid or other transform. Categorical splits, `zero_as_missing`, linear leaves
 models with several outputs are refused.
 
 On one core, 1,000 trees of 255 leaves are checked in 0.3 s, and score 20,000 to 30,000 rows a second.
+At worst, a tree's check takes time in proportion to the square of its leaves. A contrived tree of
+131,072 leaves took 40 s.
 
 ## How sure it is
 The proofs begin with the trees that the library reports for a file, and with a request once it has
@@ -45,11 +47,13 @@ been decoded. They end before the answer is written. Nothing is proved about the
 - A refusal for a broken constraint is real. There are two rows that differ only in the named feature,
   part at the named split of the named tree, and reach the two outputs that it gives. Moving that
   feature in its declared direction lowers the output. Putting that into words is only tested.
-- Every split of an accepted model is on a feature within its declared width.
+- Every split of an accepted model is on a feature within its declared width. That rests on the
+  run-time check below.
 
 **Proved of serving:**
 - Only an accepted model is asked for scores, and the library is asked about the very ensemble whose
-  trees were checked.
+  trees were checked. After a crash, the library rebuilds that ensemble from the same bytes, and it
+  isn't checked or tried again.
 - A batch's rows are refused exactly when one has the wrong width or a number that isn't finite.
   Otherwise an accepted model gives a score for each row, unless scoring ends in "the tree library
   failed". That only happens if every try at the batch was stopped, or the library gave an answer
@@ -72,11 +76,13 @@ row, since that made serving nearly four times as slow.
   trees. That walk is proved.
 
 **Only tested:**
-- That the library reads a file rightly, and refuses a damaged or unsupported one.
+- That the library reads a file rightly, overlooks none of its constraints, and refuses a malformed or
+  unsupported one. Damage that leaves a valid model, such as a changed digit, isn't noticed.
 - That it scores by the trees that it read. Scores are compared with a plain walk, in batches and row
   by row, with missing features, and with values on and beside the thresholds.
 - That the models survive a crash of the library, even if their files have since changed, and that
-  the server goes on after a batch on which every try crashes.
+  the server goes on after a batch or a file on which every try crashes. NOTES.md has the one moment
+  of start-up at which a crash ends the program.
 - Keeping each model under its own file's name, reading requests, and writing verdicts and answers.
 
 Some test models imitate the trainer's files, with its numbering, fields and odd thresholds. But all

@@ -27,7 +27,7 @@ pub data WrongScores {}
 // A model, or the reason that it can't be served.
 pub type Verdict = accepted(Model) | refused(Text) | library_failed
 
-// Fails with a Refusal if the file is damaged, or its model breaks a constraint. Only main's own
+// Fails with a Refusal if the file is malformed, or its model breaks a constraint. Only main's own
 // task may call this.
 pub fn Model.load(file: [u8]) -> Model {
   // The ensemble that will be asked for scores is this file's, and its trees are the checked ones.
