@@ -1,36 +1,36 @@
 # Notes
 
 ## Open questions about the spec
-- **Which trainer's files?** The spec names no format. The scorer reads LightGBM's text format,
-  because those files carry their own monotone constraints.
-- **May one tree make up for another?** A refusal has to name a tree and a split, so each tree has
-  to be monotone by itself. A model whose trees fall and rise in ways that cancel out is refused.
-- **What is the default direction of a split that never saw a missing value in training?** LightGBM
-  ignores such a split's `default_left` flag and sends a missing value the way that 0 goes. The
-  scorer takes that way as the split's default direction, so that it scores as the trainer does.
-- **Does start-up have to survive every crash?** One call for each model can't be tried again, since
-  `reopen` has to make it in main's own task. It only hands over the file's bytes, and is rehearsed
-  first. But if the library is killed in that moment, or only just had the memory for the rehearsal,
-  the program exits with 101 before it has served anything. That breaks rule 6. Closing the gap means
-  reopening ensembles by hand, in place of `reopen`.
-- **How long may the library take?** There's no time limit, so a library that hangs without crashing
-  holds up every later request. A limit would have to allow for the largest honest batch.
-- **How large may a request be?** There's no limit, and a batch of short rows takes about 16 times
-  its own size in memory. A caller who isn't trusted could use up the machine's.
-- **Should an edited file be refused?** One that's still a valid model is checked and served as it
-  stands. Comparing each tree's length with `tree_sizes` would catch a lost digit, but would refuse
-  edits by hand, and there's no file from LightGBM here to confirm how it counts.
+- **What should a numeric feature say to `1e999`?** It's a number in JSON, but too large for a float.
+  The scorer counts it as a wrong number, so it gets `not a number`, as `"NaN"` and `"Infinity"` do.
+- **Must a number match its label to the last digit?** Numbers are compared by their exact decimal
+  values, since two long ids can round to the same float. So 0.10000000000000001 isn't the label 0.1,
+  and 1.0000000000000000001 isn't a code.
 
 ## Rules that must always hold
 1. A model that breaks a declared constraint is never used for a prediction. Raising an increasing
-   feature never lowers a score, and nor does lowering a decreasing one.
-2. A refusal for a broken constraint names a tree, a split and a feature that really break it.
+   feature never lowers a score, and nor does lowering a decreasing one, whatever the categories.
+2. A refusal for a fall names a tree, a split and a feature that really break a constraint. One value
+   of each categorical feature, perhaps missing, takes both rows to the leaves that it gives.
 3. A batch gives the same scores as scoring each row alone.
-4. A missing feature always follows its split's default direction.
+4. A missing feature always follows its split's default direction. At a categorical split, that's
+   to the right.
 5. Every split that the server reads refers to a feature within the model's declared width.
-6. When the library crashes, the loaded models survive, and score just as they did before.
+6. When the library crashes, the loaded models survive, and score just as they did before. The one
+   exception is a crash in the call at start-up that hands over a file's bytes for good, which may
+   end the program with 101 before it has served anything.
+7. A label is scored only as its own code in its own feature's list, alone, in a batch or after a
+   crash. An unknown label is never scored.
+8. A model with no categorical feature isn't affected by its sets, its `feature_infos` or its
+   `pandas_categorical:` line, and isn't slowed by the support for them.
 
 ## Other rules
+- Models are in LightGBM's text format.
+- Each tree has to be monotone by itself, even if another tree makes up for its fall.
+- At a numeric split that never saw a missing value in training, the default direction is the way
+  that 0 goes, whatever its `default_left` flag says.
+- There's no limit on the library's time, or on a request's size.
+- A served row's score isn't checked again against the trees.
 - Trees, splits, features and rows are numbered from 0. A refusal names the first fall that's found.
 - A value that equals a split's threshold goes left.
 - A missing value is neither higher nor lower than a number, so no constraint compares the two.
@@ -40,7 +40,8 @@
   could overflow.
 - A file is refused if it has a `monotone_constraints=` line below its header. Other unknown lines
   there are skipped.
-- If a file has `tree_sizes`, it has to list one size for each tree. The sizes aren't compared.
+- If a file has `tree_sizes`, it has to list one size for each tree. The sizes aren't compared, so an
+  edited file that's still a valid model is checked and served as it stands.
 - A file is refused if a tree has over 131,072 leaves, which is LightGBM's own limit.
 - A refused model doesn't stop the others from being served. A request for it gets the refusal.
   The same goes for a model that the library keeps crashing on, whose verdict is "not loaded".
@@ -51,3 +52,24 @@
 - A call that the library crashes on, or whose answer fails the checks that every answer gets, is
   tried 5 times in all. Then that batch gets an error, or that model isn't loaded, and the program
   goes on.
+
+### Categories
+- A split whose `decision_type` is 1, 3, 5, 7, 9 or 11 is categorical. Its threshold is the number of
+  one of its tree's sets. Codes in that set go left, and other codes and missing values go right.
+- A feature is categorical if a categorical split uses it, or its `feature_infos` entry is integers
+  joined by colons. One integer alone counts.
+- A model that has a categorical feature is refused if any tree's sets are malformed. `num_cat` sets
+  need `num_cat` + 1 boundaries, which start at 0, never fall and end at the number of 32-bit words.
+  A set may be empty, shared or unused.
+- Such a model is also refused if it has `feature_infos` without exactly one entry for each feature,
+  since its labels could then go to the wrong features.
+- A categorical feature can't have a constraint or a numeric split. The lowest feature that has
+  either is named, for its constraint if it has both. That's checked first, then labels, then falls.
+- A `pandas_categorical:` line counts anywhere below the header. It has to be the only one, and to hold
+  null or lists of distinct strings, numbers or booleans, even if the lists won't be used.
+- With one list for each categorical feature, the model is served by label, and otherwise by code.
+  By label, it's refused if a split's set holds a code that has no label.
+- By label, a cell is null or one of its feature's labels. Case matters, and 20 equals 20.0 but not
+  "20". By code, it's null or a whole number, 0 or more, however large.
+- The first bad row is reported: its wrong width, or else its lowest bad feature. A cell that's a list
+  or an object makes the whole line a bad request.
