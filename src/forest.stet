@@ -1,32 +1,45 @@
 // An ensemble's features and trees, as plain data.
+import ./sets
 
 pub type Constraint = increasing | decreasing | free
-pub data Feature { name: Text, constraint: Constraint }
+pub data Feature { name: Text, constraint: Constraint, is_categorical: Bool = false }
 
-// Sends a value left if it's at most the threshold. `left` and `right` are nodes of the same tree.
-pub data Split { feature: Size, threshold: F64, missing_goes_left: Bool, left: Size, right: Size }
+// Says which values a split sends left: those up to a threshold, or the codes in one of its tree's
+// sets.
+pub type Test = at_most(threshold: F64, missing_goes_left: Bool) | in_set(Size)
+
+// `left` and `right` are nodes of the same tree.
+pub data Split { feature: Size, test: Test, left: Size, right: Size }
 pub type Node = split(Split) | leaf(F64)
 
 // The root comes first, and a split's position is its number in the model's file.
-pub data Tree { nodes: List<Node> }
+pub data Tree { nodes: List<Node>, sets: List<List<u32>> = [] }
 pub data Forest { features: List<Feature>, trees: List<Tree> }
 
-// Whether a tree can be walked for rows of `width` features. Its splits refer to those features and
-// to later nodes, and its leaves are finite.
-pub fn is_well_formed(nodes: [Node], width: Size) -> Bool {
+// Whether a tree can be walked for rows of `width` features. Its splits refer to those features, to
+// its own sets and to later nodes, and its leaves are finite.
+pub fn is_well_formed(tree: Tree, width: Size) -> Bool {
+  nodes = tree.nodes
   nodes.size > 0 and every at in 0..nodes.size {
     match nodes[at] {
       :leaf(value) => value.is_finite()
       :split(split) => split.feature < width
-        and not split.threshold.is_nan()
+        and tree.can_apply(split.test)
         and at < split.left < nodes.size
         and at < split.right < nodes.size
     }
   }
 }
 
+pub fn Tree.can_apply(self, test: Test) -> Bool {
+  match test {
+    :at_most(threshold, _) => not threshold.is_nan()
+    :in_set(set) => set < @sets.size
+  }
+}
+
 pub fn Forest.is_well_formed(self) -> Bool {
-  @trees.all(tree => is_well_formed(tree.nodes, @features.size))
+  @trees.all(tree => is_well_formed(tree, @features.size))
 }
 
 // A row has a finite number for each feature, or NaN where it's missing.
@@ -34,22 +47,30 @@ pub spec fn is_row(row: [F64], width: Int) -> Bool {
   row.size == width and every cell in row { cell.is_finite() or cell.is_nan() }
 }
 
-pub spec fn goes_left(split: Split, cell: F64) -> Bool {
-  if cell.is_nan() { split.missing_goes_left } else { cell <= split.threshold }
+pub spec fn goes_left(tree: Tree, split: Split, cell: F64) -> Bool {
+  match split.test {
+    :at_most(threshold, missing_goes_left) => if cell.is_nan() {
+      missing_goes_left
+    } else {
+      cell <= threshold
+    }
+    :in_set(set) => set < tree.sets.size and sets.has_cell(tree.sets[set], cell)
+  }
 }
 
 // The value of the leaf that a row reaches from the node `at`. It's only 0 for lack of a leaf if
 // the tree isn't well formed, or the row is too short.
-pub spec fn value_from(nodes: [Node], at: Int, row: [F64]) -> F64 {
-  decreases nodes.size - at
+pub spec fn value_from(tree: Tree, at: Int, row: [F64]) -> F64 {
+  decreases tree.nodes.size - at
 
+  nodes = tree.nodes
   if not (0 <= at < nodes.size) { return 0.0 }
   match nodes[at] {
     :leaf(value) => value
     :split(split) => {
       if split.feature >= row.size { return 0.0 }
-      next = if goes_left(split, row[split.feature]) { split.left } else { split.right }
-      if at < next < nodes.size { value_from(nodes, next, row) } else { 0.0 }
+      next = if goes_left(tree, split, row[split.feature]) { split.left } else { split.right }
+      if at < next < nodes.size { value_from(tree, next, row) } else { 0.0 }
     }
   }
 }
@@ -80,7 +101,7 @@ pub spec fn is_better_row(features: [Feature], row: [F64], better: [F64], featur
 // A row's leaves, added up in floating point in the order that the library adds them.
 pub spec fn score(trees: [Tree], row: [F64]) -> F64 {
   last = trees.last() else return 0.0
-  score(trees[..trees.size - 1], row) + value_from(last.nodes, 0, row)
+  score(trees[..trees.size - 1], row) + value_from(last, 0, row)
 }
 
 // No row scores less for having a better value of a declared feature.
@@ -92,10 +113,10 @@ pub spec fn is_monotone(model: Forest) -> Bool {
   }
 }
 
-pub spec fn tree_is_monotone(features: [Feature], nodes: [Node]) -> Bool {
+pub spec fn tree_is_monotone(features: [Feature], tree: Tree) -> Bool {
   every row: List<F64>, better: List<F64>, feature: Int {
     if is_better_row(features, row, better, feature) {
-      value_from(nodes, 0, row) <= value_from(nodes, 0, better)
+      value_from(tree, 0, row) <= value_from(tree, 0, better)
     }
   }
 }
@@ -103,7 +124,7 @@ pub spec fn tree_is_monotone(features: [Feature], nodes: [Node]) -> Bool {
 // Monotone trees have a monotone sum, however it rounds.
 pub proof fn sum_is_monotone(model: Forest) {
   require model.is_well_formed()
-  require every tree in model.trees { tree_is_monotone(model.features, tree.nodes) }
+  require every tree in model.trees { tree_is_monotone(model.features, tree) }
 
   claim is_monotone(model)
 
@@ -120,8 +141,7 @@ pub proof fn sum_is_monotone(model: Forest) {
 
 proof fn sum_keeps_order(trees: [Tree], width: Size, row: [F64], better: [F64]) {
   require every tree in trees {
-    is_well_formed(tree.nodes, width)
-      and value_from(tree.nodes, 0, row) <= value_from(tree.nodes, 0, better)
+    is_well_formed(tree, width) and value_from(tree, 0, row) <= value_from(tree, 0, better)
   }
 
   claim score(trees, row) <= score(trees, better)
@@ -131,26 +151,26 @@ proof fn sum_keeps_order(trees: [Tree], width: Size, row: [F64], better: [F64]) 
     sum_keeps_order(earlier, width, row, better)
 
     // Both leaves are finite, so neither sum can become NaN.
-    value_is_finite(last.nodes, width, 0, row)
-    value_is_finite(last.nodes, width, 0, better)
+    value_is_finite(last, width, 0, row)
+    value_is_finite(last, width, 0, better)
     rounding_keeps_order(
       score(earlier, row),
       score(earlier, better),
-      value_from(last.nodes, 0, row),
-      value_from(last.nodes, 0, better),
+      value_from(last, 0, row),
+      value_from(last, 0, better),
     )
   }
 }
 
-proof fn value_is_finite(nodes: [Node], width: Size, at: Size, row: [F64]) {
-  require is_well_formed(nodes, width), at < nodes.size
-  decreases nodes.size - at
+proof fn value_is_finite(tree: Tree, width: Size, at: Size, row: [F64]) {
+  require is_well_formed(tree, width), at < tree.nodes.size
+  decreases tree.nodes.size - at
 
-  claim value_from(nodes, at, row).is_finite()
+  claim value_from(tree, at, row).is_finite()
 
-  if nodes[at] is :split(split) {
-    value_is_finite(nodes, width, split.left, row)
-    value_is_finite(nodes, width, split.right, row)
+  if tree.nodes[at] is :split(split) {
+    value_is_finite(tree, width, split.left, row)
+    value_is_finite(tree, width, split.right, row)
   }
 }
 

@@ -39,15 +39,23 @@ fn export_feature(feature: &trees::Feature) -> stet::Feature {
         trees::Constraint::Decreasing => stet::Constraint::Decreasing,
         trees::Constraint::Free => stet::Constraint::Free,
     };
-    stet::Feature { name: feature.name.clone(), constraint }
+    stet::Feature { name: feature.name.clone(), constraint, is_categorical: feature.is_categorical }
 }
 
 fn export_tree(tree: &trees::Tree) -> stet::Tree {
     let splits = tree.splits.iter().map(|split| {
-        let trees::Split { feature, threshold, missing_goes_left, children: [left, right] } =
-            *split;
-        stet::Node::Split(stet::Split { feature, threshold, missing_goes_left, left, right })
+        let trees::Split { feature, test, children: [left, right] } = *split;
+        stet::Node::Split(stet::Split { feature, test: export_test(test), left, right })
     });
     let leaves = tree.leaves.iter().map(|&value| stet::Node::Leaf(value));
-    stet::Tree { nodes: splits.chain(leaves).collect() }
+    stet::Tree { nodes: splits.chain(leaves).collect(), sets: tree.sets.clone() }
+}
+
+fn export_test(test: trees::Test) -> stet::Test {
+    match test {
+        trees::Test::AtMost { threshold, missing_goes_left } => {
+            stet::Test::AtMost { threshold, missing_goes_left }
+        }
+        trees::Test::InSet(set) => stet::Test::InSet(set),
+    }
 }

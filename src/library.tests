@@ -4,6 +4,7 @@ import ./sketches
 import ./trainer
 
 const credit: [u8] = embed "../examples/credit.txt"
+const regions: [u8] = embed "../examples/regions.txt"
 
 fn opened(file: [u8]) -> Ensemble {
   :ok(ensemble) = Ensemble.open(file) else panic("the library didn't answer")
@@ -23,9 +24,9 @@ fn forest_in(file: [u8]) -> Forest {
   }
 }
 
-// What the library says about the example once `before` is replaced by `after`.
-fn complaint(before: Str, after: Str) -> Text {
-  _ = forest_in(credit.replace(before, after)) catch e { return e.message }
+// What the library says about an example once `before` is replaced by `after`.
+fn complaint(before: Str, after: Str, file: [u8] = credit) -> Text {
+  _ = forest_in(file.replace(before, after)) catch e { return e.message }
   "none"
 }
 
@@ -38,8 +39,8 @@ test "a model's features and trees are read" {
   ]
   expect found.trees.size == 2
   expect found.trees[0].nodes == [
-    :split(Split { feature: 0, threshold: 40000.0, missing_goes_left: true, left: 2, right: 1 }),
-    :split(Split { feature: 1, threshold: 15000.0, missing_goes_left: false, left: 3, right: 4 }),
+    :split(Split { feature: 0, test: :at_most(40000.0, true), left: 2, right: 1 }),
+    :split(Split { feature: 1, test: :at_most(15000.0, false), left: 3, right: 4 }),
     :leaf(580.0),
     :leaf(720.0),
     :leaf(640.0),
@@ -51,8 +52,7 @@ test "a model's features and trees are read" {
 fn nodes_of(tree: trainer.Tree) -> List<Node> {
   splits = tree.splits.map(split => Node.split(Split {
     feature: split.feature,
-    threshold: trainer.number(split.threshold),
-    missing_goes_left: split.sends_left(none),
+    test: :at_most(trainer.number(split.threshold), split.sends_left(none)),
     left: position_of(split.left, tree),
     right: position_of(split.right, tree),
   }))
@@ -77,7 +77,7 @@ test "a trainer's file is read exactly, and its splits keep their numbers" (seed
 test "a split that was trained with no missing values defaults to the way that 0 goes" {
   (threshold, goes_left) = each(("25.5", true), ("0", true), ("-1", false))
   root = forest_in(credit.replace("25.5", threshold)).trees[1].nodes[0]
-  expect root is :split(split) and split.missing_goes_left == goes_left
+  expect root is :split(split) and split.test == :at_most(trainer.number(threshold), goes_left)
 }
 
 test "a split outside the declared width is refused" {
@@ -149,12 +149,11 @@ test "kinds of model that would be scored wrongly are refused" {
   expect complaint("label_index=0", "average_output") == "average_output isn't supported"
   expect complaint("v4", "v2") == "only versions v3 and v4 are supported"
   expect complaint("is_linear=0", "is_linear=1") == "tree 0: linear leaves aren't supported"
-  expect complaint("=10 8", "=10 9") == "tree 0: split 1: categorical splits aren't supported"
   expect complaint("=10 8", "=6 8") == "tree 0: split 0: zero_as_missing isn't supported"
 }
 
 test "a damaged file is read or refused, and panics nothing" (position: u16, new_byte: u8?) {
-  var file = copy credit
+  var file = copy each(credit, regions)
   at = Int(position) % file.size
   if new_byte is some(byte) { file[at] = byte } else { file.truncate(at) }
   found = forest_in(file) catch _ { return }
@@ -188,4 +187,68 @@ test "a batch scores as each row does alone, and as a plain walk of the trees do
   batch = ensemble.scores_as_assumed(forest_in(file), cells.flat_map(row => row))
   expect batch == cells.flat_map(row => ensemble.scores(row))
   expect batch == rows.map(row => sketches.score(trees, row))
+}
+
+test "a categorical split sends its set's codes left, and all else right, whatever its flags" {
+  ensemble = opened(regions.replace("decision_type=11", "decision_type={each(1, 3, 5, 7, 9, 11)}"))
+  (code, score) = each(
+    (0.0, 452.5),
+    (1.0, 600.25),
+    (31.0, 600.25),
+    (32.0, 450.25),
+    (33.0, 602.5),
+    (64.0, 449.0),
+    (96.0, 450.25),
+    (4294967297.0, 450.25),
+    (F64.max_value(), 450.25),
+    (F64.nan(), 450.25),
+  )
+
+  expect ensemble.predict([50000.0, code], 1) == :ok([score])
+}
+
+fn categorical_in(file: [u8]) -> List<Text> {
+  forest_in(file).features.filter(feature => feature.is_categorical).map(feature => feature.name)
+}
+
+test "a feature is categorical by its splits, or by its entry in feature_infos" {
+  expect categorical_in(regions.replace("-1:0:1:2:31:32:33:64", "none")) == ["region"]
+  expect categorical_in(credit.replace("[18:90]", each("-1:2:0", "7", "1:99999999999999999999")))
+    == ["age"]
+  expect categorical_in(credit.replace("[18:90]", each("none", "1:", "-", "1:2.5", "[1:2]"))) == []
+}
+
+test "malformed sets are refused" {
+  set = each("1", "-1", "0.5", "inf", "4294967296")
+  expect complaint("=0 40000", "={set} 40000", regions) == "tree 0: split 0: there's no set {set}"
+  expect complaint("=10 8", "=10 9") == "tree 0: split 1: there's no set 15000"
+  for (before, after, reason) in [
+    ("num_cat=1", "num_cat=-1", "num_cat can't be -1"),
+    ("num_cat=1", "num_cat=2", "cat_boundaries has 2 values, but needs 3"),
+    ("num_cat=1", "", "cat_boundaries has 2 values, but needs 1"),
+    ("cat_boundaries=0 2\n", "", "cat_boundaries has 0 values, but needs 2"),
+    ("=0 2\n", "=1 2\n", "cat_boundaries has to start at 0, and never fall"),
+    ("=0 2\n", "=0 3\n", "cat_threshold has 2 values, but needs 3"),
+    ("=0 2\n", "=0 1\n", "cat_threshold has 2 values, but needs 1"),
+    ("2147483650", "4294967296", "cat_threshold can't be 4294967296"),
+    ("2147483650", "-1", "cat_threshold can't be -1"),
+  ] {
+    expect complaint(before, after, regions) == "tree 0: {reason}"
+  }
+
+  expect complaint("=0 2 5", "=0 6 5", regions)
+    == "tree 1: cat_boundaries has to start at 0, and never fall"
+}
+
+test "a set may be empty, shared or unused" {
+  expect complaint("=0 2 5", "=0 0 5", regions) == "none"
+  expect complaint("threshold=0 1", "threshold=1 1", regions) == "none"
+}
+
+test "only a model that has a categorical feature is refused for the fields that describe them" {
+  expect complaint("[0:250000] ", "", regions) == "feature_infos has 1 values, but needs 2"
+  expect complaint("[0:250000] ", "") == "none"
+  expect complaint("num_cat=0", "num_cat=1") == "none"
+  expect complaint("num_cat=0", "num_cat=1", credit.replace("[18:90]", "0:1"))
+    == "tree 0: cat_boundaries has 0 values, but needs 2"
 }

@@ -1,10 +1,11 @@
 // Models that have passed the check. Only this module may call the library.
 import reopen
 import tasks
-import ./forest { Constraint, Forest, Node, value_from }
+import ./forest { Constraint, Forest, Tree, value_from }
 import ./library { Ensemble, Library }
 import ./monotone
 import ./probes
+import ./sets
 
 pub type Model { ensemble: Ensemble, forest: Forest }
   // There's no such thing as a Model that breaks a declared constraint.
@@ -61,6 +62,10 @@ pub fn Model.load(file: [u8]) -> Model {
   // path instead, it could find a model there that was never checked.
   ensemble = reopen.after_crash(() => open(file))
   found = despite_crashes(() => read_forest(ensemble))
+  if found.features.any(feature => feature.is_categorical) {
+    fail Refusal { reason: "categorical features aren't supported" }
+  }
+
   monotone.verify(found) catch violation { fail Refusal { reason: explain(violation, found) } }
   model = Model { ensemble, forest: found }
   model.try_out()
@@ -81,22 +86,27 @@ fn Model.walk_trees(self, row: [F64?]) -> F64 {
   claim identical(result, @score_of(row))
 
   var total = 0.0
-  for tree in @forest.trees { total += walk(tree.nodes, row) }
+  for tree in @forest.trees { total += walk(tree, row) }
   total
 }
 
-fn walk(nodes: [Node], row: [F64?]) -> F64 {
-  proved require forest.is_well_formed(nodes, row.size) and is_valid_row(row, row.size)
+fn walk(tree: Tree, row: [F64?]) -> F64 {
+  proved require forest.is_well_formed(tree, row.size) and is_valid_row(row, row.size)
 
-  claim identical(result, value_from(nodes, 0, cells_of(row)))
+  claim identical(result, value_from(tree, 0, cells_of(row)))
 
   var at: Size = 0
   loop {
-    match nodes[at] {
+    match tree.nodes[at] {
       :leaf(value) => return value
       :split(split) => {
-        goes_left =
-          row[split.feature].map(cell => cell <= split.threshold) else split.missing_goes_left
+        cell = row[split.feature]
+        goes_left = match split.test {
+          :at_most(threshold, missing_goes_left) =>
+            cell.map(value => value <= threshold) else missing_goes_left
+          :in_set(set) => cell?.to_int() is some(code) and sets.contains(tree.sets[set], code)
+        }
+
         at = if goes_left { split.left } else { split.right }
       }
     }
@@ -138,11 +148,12 @@ fn read_forest(ensemble: Ensemble) -> Forest {
 fn explain(violation: monotone.Violation, found: Forest) -> Text {
   monotone.Violation { tree, split, feature, before, after } = violation
   :split(node) = found.trees[tree].nodes[split] else panic("a violation is at a split")
+  :at_most(threshold, _) = node.test else panic("a violation is at a numeric split")
   declared = found.features[feature]
   change = if declared.constraint == :increasing {
-    "raising it above {node.threshold}"
+    "raising it above {threshold}"
   } else {
-    "lowering it to {node.threshold} or below"
+    "lowering it to {threshold} or below"
   }
 
   "tree {tree}, split {split}, feature {feature} ({declared.name}): "
@@ -195,16 +206,17 @@ pub proof fn a_better_row_scores_no_less(model: Model, row: [F64?], feature: Siz
   prove forest.is_better_row(model.forest.features, cells_of(row), cells_of(moved), feature)
 }
 
-// At each split on a feature that a row lacks, the row goes on in the default direction.
-pub proof fn missing_goes_the_default_way(model: Model, tree: Size, at: Size, row: [F64?]) {
+// At each split on a feature that a row lacks, the row goes on in the default direction. At a
+// categorical split, that's to the right.
+pub proof fn missing_goes_the_default_way(model: Model, number: Size, at: Size, row: [F64?]) {
   require is_valid_row(row, model.forest.features.size)
-  require tree < model.forest.trees.size and at < model.forest.trees[tree].nodes.size
+  require number < model.forest.trees.size and at < model.forest.trees[number].nodes.size
 
   claim {
-    nodes = model.forest.trees[tree].nodes
-    if nodes[at] is :split(split) and row[split.feature] is none {
-      next = if split.missing_goes_left { split.left } else { split.right }
-      identical(value_from(nodes, at, cells_of(row)), value_from(nodes, next, cells_of(row)))
+    tree = model.forest.trees[number]
+    if tree.nodes[at] is :split(split) and row[split.feature] is none {
+      next = if split.test is :at_most(_, true) { split.left } else { split.right }
+      identical(value_from(tree, at, cells_of(row)), value_from(tree, next, cells_of(row)))
     }
   }
 }

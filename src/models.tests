@@ -8,7 +8,7 @@ import ./trainer
 const credit: [u8] = embed "../examples/credit.txt"
 
 fn one_split(feature: Size, leaf: F64) -> Forest {
-  split = Split { feature, threshold: 0.0, missing_goes_left: true, left: 1, right: 2 }
+  split = Split { feature, test: :at_most(0.0, true), left: 1, right: 2 }
   Forest {
     features: [Feature { name: "a", constraint: :free }],
     trees: [Tree { nodes: [:split(split), :leaf(0.0), :leaf(leaf)] }],

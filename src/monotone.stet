@@ -5,7 +5,7 @@
 // compares the leaves on one side with those on the other that the same row could move to.
 // Comparing every leaf with every other would refuse trees that are monotone.
 import ./forest {
-  Feature, Forest, Node, Split, differs_only_in, improves, is_well_formed, value_from,
+  Feature, Forest, Split, Tree, differs_only_in, improves, is_well_formed, value_from,
 }
 
 // Moving `feature` across a split in its declared direction can take a tree from `before` down to
@@ -13,45 +13,46 @@ import ./forest {
 pub data Violation { tree: Size, split: Size, feature: Size, before: F64, after: F64 }
 
 // Whether two rows go down together from the node `at` to the split `fork`, and part there.
-spec fn diverge_at(nodes: [Node], at: Int, row: [F64], other: [F64], fork: Int) -> Bool {
-  decreases nodes.size - at
+spec fn diverge_at(tree: Tree, at: Int, row: [F64], other: [F64], fork: Int) -> Bool {
+  decreases tree.nodes.size - at
 
+  nodes = tree.nodes
   if not (0 <= at < nodes.size) { return false }
   :split(split) = nodes[at] else return false
   if split.feature >= row.size or split.feature >= other.size { return false }
-  left = forest.goes_left(split, row[split.feature])
-  if left != forest.goes_left(split, other[split.feature]) { return at == fork }
+  left = forest.goes_left(tree, split, row[split.feature])
+  if left != forest.goes_left(tree, split, other[split.feature]) { return at == fork }
   next = if left { split.left } else { split.right }
-  at < next < nodes.size and diverge_at(nodes, next, row, other, fork)
+  at < next < nodes.size and diverge_at(tree, next, row, other, fork)
 }
 
 // Whether two rows show, from the node `at` down, the very fall that the violation describes.
 spec fn Violation.is_shown_by(
   self,
   features: [Feature],
-  nodes: [Node],
+  tree: Tree,
   at: Int,
   row: [F64],
   better: [F64],
 ) -> Bool {
   forest.is_better_row(features, row, better, @feature)
-    and diverge_at(nodes, at, row, better, @split)
-    and identical(value_from(nodes, at, row), @before)
-    and identical(value_from(nodes, at, better), @after)
+    and diverge_at(tree, at, row, better, @split)
+    and identical(value_from(tree, at, row), @before)
+    and identical(value_from(tree, at, better), @after)
     and @after < @before
 }
 
 // Whether the named split is on the named feature, and some rows do fall by crossing it.
 pub spec fn Violation.is_real(self, model: Forest) -> Bool {
   @tree < model.trees.size
-    and splits_on(model.trees[@tree].nodes, @split, @feature)
+    and splits_on(model.trees[@tree], @split, @feature)
     and any row: List<F64>, better: List<F64> {
-      @is_shown_by(model.features, model.trees[@tree].nodes, 0, row, better)
+      @is_shown_by(model.features, model.trees[@tree], 0, row, better)
     }
 }
 
-spec fn splits_on(nodes: [Node], at: Size, feature: Size) -> Bool {
-  at < nodes.size and nodes[at] is :split(split) and split.feature == feature
+spec fn splits_on(tree: Tree, at: Size, feature: Size) -> Bool {
+  at < tree.nodes.size and tree.nodes[at] is :split(split) and split.feature == feature
 }
 
 // Fails with the first Violation, if there is one.
@@ -61,8 +62,7 @@ pub fn verify(model: Forest) {
   claim if succeeds { forest.is_monotone(model) }
 
   // No model of monotone trees is refused, and a refusal names a real fall.
-  claim succeeds
-    == every tree in model.trees { forest.tree_is_monotone(model.features, tree.nodes) }
+  claim succeeds == every tree in model.trees { forest.tree_is_monotone(model.features, tree) }
   claim if fails Violation(found) { found.is_real(model) }
   claim terminates
 
@@ -70,15 +70,13 @@ pub fn verify(model: Forest) {
   for number, tree in model.trees {
     invariant region.size == model.features.size
     invariant every range in region { identical(range, Range.whole()) }
-    invariant every done in model.trees[..number] {
-      forest.tree_is_monotone(model.features, done.nodes)
-    }
+    invariant every done in model.trees[..number] { forest.tree_is_monotone(model.features, done) }
 
     walk = Walk {
       number,
       features: model.features,
-      nodes: tree.nodes,
-      bounds: bounds_of(tree.nodes, model.features.size),
+      tree,
+      bounds: bounds_of(tree, model.features.size),
     }
 
     walk.verify_subtree(0, edit region)
@@ -94,7 +92,8 @@ fn child(split: Split, side: Side) -> Size {
 }
 
 spec fn is_number_on(side: Side, split: Split, cell: F64) -> Bool {
-  if side == :left { cell <= split.threshold } else { cell > split.threshold }
+  split.test is :at_most(threshold, _)
+    and if side == :left { cell <= threshold } else { cell > threshold }
 }
 
 // The values that a feature can have on the way to a node. A *region* has a Range for each feature.
@@ -131,17 +130,18 @@ spec fn some_row_in(region: [Range]) -> [F64] {
 }
 
 // The values that a split sends to one side.
-fn Range.part(self, split: Split, side: Side) -> Range {
-  proved require not split.threshold.is_nan()
+fn Range.part(self, tree: Tree, split: Split, side: Side) -> Range {
+  proved require tree.can_apply(split.test)
 
   claim every cell: F64 {
-    result.has(cell) == (@has(cell) and forest.goes_left(split, cell) == (side == :left))
+    result.has(cell) == (@has(cell) and forest.goes_left(tree, split, cell) == (side == :left))
   }
 
-  may_be_missing = @may_be_missing and split.missing_goes_left == (side == :left)
+  :at_most(threshold, missing_goes_left) = split.test else panic("categories are refused")
+  may_be_missing = @may_be_missing and missing_goes_left == (side == :left)
   match side {
-    :left => Range { above: @above, up_to: min(@up_to, split.threshold), may_be_missing }
-    :right => Range { above: max(@above, split.threshold), up_to: @up_to, may_be_missing }
+    :left => Range { above: @above, up_to: min(@up_to, threshold), may_be_missing }
+    :right => Range { above: max(@above, threshold), up_to: @up_to, may_be_missing }
   }
 }
 
@@ -149,7 +149,8 @@ fn Range.part(self, split: Split, side: Side) -> Range {
 data Bounds { lowest: F64, highest: F64 }
 
 // Whether a node's bounds are its own value, or cover its children's bounds.
-spec fn covers(nodes: [Node], bounds: [Bounds], at: Int) -> Bool {
+spec fn covers(tree: Tree, bounds: [Bounds], at: Int) -> Bool {
+  nodes = tree.nodes
   0 <= at < nodes.size and bounds.size == nodes.size and match nodes[at] {
     :leaf(value) => bounds[at].lowest == value and bounds[at].highest == value
     :split(split) => split.left < nodes.size
@@ -161,11 +162,12 @@ spec fn covers(nodes: [Node], bounds: [Bounds], at: Int) -> Bool {
   }
 }
 
-fn bounds_of(nodes: [Node], width: Size) -> List<Bounds> {
-  proved require is_well_formed(nodes, width)
+fn bounds_of(tree: Tree, width: Size) -> List<Bounds> {
+  proved require is_well_formed(tree, width)
 
-  claim result.size == nodes.size and every at in 0..nodes.size { covers(nodes, result, at) }
+  claim result.size == tree.nodes.size and every at in 0..result.size { covers(tree, result, at) }
 
+  nodes = tree.nodes
   var bounds = List.filled(nodes.size, Bounds { lowest: 0.0, highest: 0.0 })
   for at in reverse 0..nodes.size {
     bounds[at] = match nodes[at] {
@@ -182,25 +184,26 @@ fn bounds_of(nodes: [Node], width: Size) -> List<Bounds> {
 
 // One tree that's being checked. Each of its methods narrows the region as it descends, and has put
 // it back if it succeeds.
-type Walk { number: Size, features: [Feature], nodes: [Node], bounds: List<Bounds> }
-  claim is_well_formed(@nodes, @features.size)
-  claim @bounds.size == @nodes.size and every at in 0..@nodes.size { covers(@nodes, @bounds, at) }
+type Walk { number: Size, features: [Feature], tree: read Tree, bounds: List<Bounds> }
+  claim is_well_formed(@tree, @features.size)
+  claim @bounds.size == @tree.nodes.size
+    and every at in 0..@tree.nodes.size { covers(@tree, @bounds, at) }
 
 spec fn Walk.fits(self, at: Size, region: [Range]) -> Bool {
-  at < @nodes.size and region.size == @features.size and is_inhabited(region)
+  at < @tree.nodes.size and region.size == @features.size and is_inhabited(region)
 }
 
 proof fn stays_in_bounds(walk: Walk, at: Size) {
-  require at < walk.nodes.size
-  decreases walk.nodes.size - at
+  require at < walk.tree.nodes.size
+  decreases walk.tree.nodes.size - at
 
   claim every row: List<F64> {
     if row.size == walk.features.size {
-      walk.bounds[at].lowest <= value_from(walk.nodes, at, row) <= walk.bounds[at].highest
+      walk.bounds[at].lowest <= value_from(walk.tree, at, row) <= walk.bounds[at].highest
     }
   }
 
-  if walk.nodes[at] is :split(split) {
+  if walk.tree.nodes[at] is :split(split) {
     stays_in_bounds(walk, split.left)
     stays_in_bounds(walk, split.right)
   }
@@ -217,7 +220,7 @@ spec fn Violation.is_at(self, tree: Size, split: Size, feature: Size) -> Bool {
 // Checks every split from `at` down that a row of the region can reach.
 fn Walk.verify_subtree(self, at: Size, edit region: List<Range>) {
   proved require @fits(at, region)
-  decreases @nodes.size - at
+  decreases @tree.nodes.size - at
 
   claim if succeeds { identical(region, old region) }
   claim if succeeds {
@@ -225,22 +228,22 @@ fn Walk.verify_subtree(self, at: Size, edit region: List<Range>) {
       if is_in(old region, row)
           and is_in(old region, better)
           and improves(@features, row, better, feature) {
-        value_from(@nodes, at, row) <= value_from(@nodes, at, better)
+        value_from(@tree, at, row) <= value_from(@tree, at, better)
       }
     }
   }
 
   claim if fails Violation(found) {
     found.tree == @number
-      and splits_on(@nodes, found.split, found.feature)
+      and splits_on(@tree, found.split, found.feature)
       and any row: List<F64>, better: List<F64> {
         is_in(old region, row)
           and is_in(old region, better)
-          and found.is_shown_by(@features, @nodes, at, row, better)
+          and found.is_shown_by(@features, @tree, at, row, better)
       }
   }
 
-  :split(split) = @nodes[at] else return
+  :split(split) = @tree.nodes[at] else return
   match @features[split.feature].constraint {
     :increasing => @verify_split(at, split, worse: :left, better: :right, edit region)
     :decreasing => @verify_split(at, split, worse: :right, better: :left, edit region)
@@ -248,9 +251,9 @@ fn Walk.verify_subtree(self, at: Size, edit region: List<Range>) {
   }
 
   range = region[split.feature]
-  region[split.feature] = range.part(split, :left)
+  region[split.feature] = range.part(@tree, split, :left)
   if not region[split.feature].is_empty() { @verify_subtree(split.left, edit region) }
-  region[split.feature] = range.part(split, :right)
+  region[split.feature] = range.part(@tree, split, :right)
   if not region[split.feature].is_empty() { @verify_subtree(split.right, edit region) }
   region[split.feature] = range
 }
@@ -264,7 +267,7 @@ fn Walk.verify_split(
   better: Side,
   edit region: List<Range>,
 ) {
-  proved require @fits(at, region) and identical(@nodes[at], :split(split))
+  proved require @fits(at, region) and identical(@tree.nodes[at], :split(split))
 
   claim if succeeds { identical(region, old region) }
   claim if succeeds {
@@ -274,8 +277,8 @@ fn Walk.verify_split(
           and differs_only_in(row, moved, split.feature)
           and is_number_on(worse, split, row[split.feature])
           and is_number_on(better, split, moved[split.feature]) {
-        value_from(@nodes, child(split, worse), row)
-          <= value_from(@nodes, child(split, better), moved)
+        value_from(@tree, child(split, worse), row)
+          <= value_from(@tree, child(split, better), moved)
       }
     }
   }
@@ -287,8 +290,8 @@ fn Walk.verify_split(
         and differs_only_in(row, moved, split.feature)
         and is_number_on(worse, split, row[split.feature])
         and is_number_on(better, split, moved[split.feature])
-        and identical(value_from(@nodes, child(split, worse), row), found.before)
-        and identical(value_from(@nodes, child(split, better), moved), found.after)
+        and identical(value_from(@tree, child(split, worse), row), found.before)
+        and identical(value_from(@tree, child(split, better), moved), found.after)
     }
   }
 
@@ -296,8 +299,8 @@ fn Walk.verify_split(
 
   // A missing value is neither higher nor lower than another, so it takes no part in a crossing.
   numbers = Range { ..range, may_be_missing: false }
-  start = numbers.part(split, worse)
-  end = numbers.part(split, better)
+  start = numbers.part(@tree, split, worse)
+  end = numbers.part(@tree, split, better)
   if start.is_empty() or end.is_empty() { return }
 
   region[split.feature] = start
@@ -308,9 +311,11 @@ fn Walk.verify_split(
 
 // Follows the region's rows from `at` to each leaf that they reach before the crossing.
 fn Walk.verify_crossing(self, at: Size, crossing: Crossing, edit region: List<Range>) {
-  proved require @fits(at, region) and crossing.to < @nodes.size and crossing.feature < region.size
+  proved require @fits(at, region)
+    and crossing.to < @tree.nodes.size
+    and crossing.feature < region.size
   proved require crossing.range.is_inhabited()
-  decreases @nodes.size - at
+  decreases @tree.nodes.size - at
 
   claim if succeeds { identical(region, old region) }
   claim if succeeds {
@@ -318,7 +323,7 @@ fn Walk.verify_crossing(self, at: Size, crossing: Crossing, edit region: List<Ra
       if is_in(old region, row)
           and differs_only_in(row, moved, crossing.feature)
           and crossing.range.has(moved[crossing.feature]) {
-        value_from(@nodes, at, row) <= value_from(@nodes, crossing.to, moved)
+        value_from(@tree, at, row) <= value_from(@tree, crossing.to, moved)
       }
     }
   }
@@ -329,15 +334,15 @@ fn Walk.verify_crossing(self, at: Size, crossing: Crossing, edit region: List<Ra
         is_in(old region, row)
           and differs_only_in(row, moved, crossing.feature)
           and crossing.range.has(moved[crossing.feature])
-          and identical(value_from(@nodes, at, row), found.before)
-          and identical(value_from(@nodes, crossing.to, moved), found.after)
+          and identical(value_from(@tree, at, row), found.before)
+          and identical(value_from(@tree, crossing.to, moved), found.after)
       }
   }
 
   proof stays_in_bounds(self, at)
   proof stays_in_bounds(self, crossing.to)
   if @bounds[at].highest <= @bounds[crossing.to].lowest { return }
-  match @nodes[at] {
+  match @tree.nodes[at] {
     :leaf(before) => {
       range = region[crossing.feature]
       region[crossing.feature] = crossing.range
@@ -356,12 +361,12 @@ fn Walk.verify_crossing(self, at: Size, crossing: Crossing, edit region: List<Ra
     }
     :split(split) => {
       range = region[split.feature]
-      region[split.feature] = range.part(split, :left)
+      region[split.feature] = range.part(@tree, split, :left)
       if not region[split.feature].is_empty() {
         @verify_crossing(split.left, crossing, edit region)
       }
 
-      region[split.feature] = range.part(split, :right)
+      region[split.feature] = range.part(@tree, split, :right)
       if not region[split.feature].is_empty() {
         @verify_crossing(split.right, crossing, edit region)
       }
@@ -374,12 +379,12 @@ fn Walk.verify_crossing(self, at: Size, crossing: Crossing, edit region: List<Ra
 // Checks that from `at`, no row of the region reaches a leaf that's lower than `before`.
 fn Walk.verify_floor(self, at: Size, before: F64, crossing: Crossing, edit region: List<Range>) {
   proved require @fits(at, region) and before.is_finite()
-  decreases @nodes.size - at
+  decreases @tree.nodes.size - at
 
   claim if succeeds { identical(region, old region) }
   claim if succeeds {
     every row: List<F64> {
-      if is_in(old region, row) { before <= value_from(@nodes, at, row) }
+      if is_in(old region, row) { before <= value_from(@tree, at, row) }
     }
   }
 
@@ -387,14 +392,14 @@ fn Walk.verify_floor(self, at: Size, before: F64, crossing: Crossing, edit regio
     found.is_at(@number, crossing.split, crossing.feature)
       and identical(found.before, before)
       and any row: List<F64> {
-        is_in(old region, row) and identical(value_from(@nodes, at, row), found.after)
+        is_in(old region, row) and identical(value_from(@tree, at, row), found.after)
       }
   }
 
   proof stays_in_bounds(self, at)
   prove is_in(region, some_row_in(region))
   if before <= @bounds[at].lowest { return }
-  match @nodes[at] {
+  match @tree.nodes[at] {
     :leaf(after) => fail Violation {
       tree: @number,
       split: crossing.split,
@@ -404,12 +409,12 @@ fn Walk.verify_floor(self, at: Size, before: F64, crossing: Crossing, edit regio
     }
     :split(split) => {
       range = region[split.feature]
-      region[split.feature] = range.part(split, :left)
+      region[split.feature] = range.part(@tree, split, :left)
       if not region[split.feature].is_empty() {
         @verify_floor(split.left, before, crossing, edit region)
       }
 
-      region[split.feature] = range.part(split, :right)
+      region[split.feature] = range.part(@tree, split, :right)
       if not region[split.feature].is_empty() {
         @verify_floor(split.right, before, crossing, edit region)
       }

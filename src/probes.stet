@@ -1,6 +1,7 @@
 // Rows for trying out the library's scoring on a model, before that model is served.
 import random
 import ./forest { Forest }
+import ./sets
 
 // Walking a row in Stet takes several times as long as it does in the library.
 const row_count = 32
@@ -8,8 +9,8 @@ const row_count = 32
 // Each feature is left out of one row in this many, however often the trees split on it.
 const missing_period = 8
 
-// Each feature is missing, on one of its thresholds or just above one, since that's where two ways
-// of walking a tree would disagree. A model always gets the same rows.
+// Each feature is missing, on one of its thresholds or codes, or just above one, since that's where
+// two ways of walking a tree would disagree. A model always gets the same rows.
 pub fn rows_for(model: Forest) -> List<List<F64?>> {
   require model.is_well_formed()
 
@@ -27,16 +28,22 @@ fn random_row(model: Forest, edit rng: random.Rng) -> List<F64?> {
 
   // Half of the nodes are splits, so this gives most of the features that are in use a value.
   for _ in 0..4 * row.size {
-    nodes = model.trees[rng.below(model.trees.size)].nodes
-    :split(split) = nodes[rng.below(nodes.size)] else continue
-    value = if rng.chance(0.5) {
-      split.threshold
-    } else {
-      split.threshold.nextafter(F64.infinity())
+    tree = model.trees[rng.below(model.trees.size)]
+    :split(split) = tree.nodes[rng.below(tree.nodes.size)] else continue
+    is_on = rng.chance(0.5)
+    value = match split.test {
+      :at_most(threshold, _) => if is_on { threshold } else { threshold.nextafter(F64.infinity()) }
+      :in_set(set) => F64(random_code(tree.sets[set], edit rng) + if is_on { 0 } else { 1 })
     }
 
     if value.is_finite() { row[split.feature] = value }
   }
 
   row
+}
+
+// Returns the set's next code from a random place, or that place if the set has no more.
+fn random_code(set: [u32], edit rng: random.Rng) -> Size {
+  start = rng.below(32 * set.size + 1)
+  sets.first_from(set, start) else start
 }

@@ -14,13 +14,23 @@ pub enum Constraint {
 pub struct Feature {
     pub name: String,
     pub constraint: Constraint,
+    pub is_categorical: bool,
 }
 
-/// Sends a value left if it's at most the threshold.
+/// Says which values a split sends left.
+#[derive(Clone, Copy)]
+pub enum Test {
+    AtMost {
+        threshold: f64,
+        missing_goes_left: bool,
+    },
+    /// The codes in the tree's set of this number. A missing value goes right.
+    InSet(usize),
+}
+
 pub struct Split {
     pub feature: usize,
-    pub threshold: f64,
-    pub missing_goes_left: bool,
+    pub test: Test,
     /// The left and the right child, which are later nodes of the same tree.
     pub children: [usize; 2],
 }
@@ -30,6 +40,8 @@ pub struct Split {
 pub struct Tree {
     pub splits: Vec<Split>,
     pub leaves: Vec<f64>,
+    /// A set holds the code c if bit c % 32 of its word c / 32 is 1.
+    pub sets: Vec<Vec<u32>>,
 }
 
 pub struct Ensemble {

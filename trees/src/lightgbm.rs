@@ -1,6 +1,6 @@
 //! Reads the text that LightGBM's `save_model` writes.
 
-use crate::{Constraint, Ensemble, Feature, Split, Tree};
+use crate::{Constraint, Ensemble, Feature, Split, Test, Tree};
 use std::collections::BTreeMap;
 use std::str::FromStr;
 
@@ -33,7 +33,8 @@ pub fn parse(file: &[u8]) -> Result<Ensemble, String> {
 
     // The header and each tree make one section, whose first line is its title.
     let sections: Vec<&[&str]> = body.chunk_by(|_, next| !next.starts_with("Tree=")).collect();
-    let features = parse_header(&sections[0][1..], sections.len() - 1)?;
+    let header = Fields::new(&sections[0][1..])?;
+    let features = parse_header(&header, sections.len() - 1)?;
     check_no_stray_constraints(&lines[sections[0].len()..])?;
     check_training_constraints(trailer, &features)?;
 
@@ -46,7 +47,8 @@ pub fn parse(file: &[u8]) -> Result<Ensemble, String> {
         trees.push(tree.map_err(|why| format!("tree {number}: {why}"))?);
     }
 
-    let ensemble = Ensemble { features, trees };
+    let mut ensemble = Ensemble { features, trees };
+    read_categories(&mut ensemble, &header, &sections[1..])?;
     if !ensemble.score_bound().is_finite() {
         return Err("the leaves are so large that a score could overflow".into());
     }
@@ -87,8 +89,7 @@ impl<'a> Fields<'a> {
     }
 }
 
-fn parse_header(lines: &[&str], tree_count: usize) -> Result<Vec<Feature>, String> {
-    let fields = Fields::new(lines)?;
+fn parse_header(fields: &Fields, tree_count: usize) -> Result<Vec<Feature>, String> {
     if let Some(name) = fields.0.keys().find(|name| !HEADER_FIELDS.contains(name)) {
         return Err(format!("{name} isn't supported"));
     }
@@ -110,8 +111,17 @@ fn parse_header(lines: &[&str], tree_count: usize) -> Result<Vec<Feature>, Strin
         Some(_) => fields.list("monotone_constraints", width)?,
         None => vec![Constraint::Free; width],
     };
-    let features = names.into_iter().zip(constraints);
-    Ok(features.map(|(name, constraint)| Feature { name, constraint }).collect())
+    let mut infos = fields.get("feature_infos").unwrap_or("").split_ascii_whitespace();
+    let features = names.into_iter().zip(constraints).map(|(name, constraint)| {
+        let is_categorical = infos.next().is_some_and(|info| info.split(':').all(is_integer));
+        Feature { name, constraint, is_categorical }
+    });
+    Ok(features.collect())
+}
+
+fn is_integer(word: &str) -> bool {
+    let digits = word.strip_prefix('-').unwrap_or(word);
+    !digits.is_empty() && digits.bytes().all(|byte| byte.is_ascii_digit())
 }
 
 impl FromStr for Constraint {
@@ -189,9 +199,9 @@ fn parse_tree(lines: &[&str], width: usize) -> Result<Tree, String> {
         if threshold.is_nan() {
             return Err("its threshold isn't a number".into());
         }
-        let missing_goes_left = missing_goes_left(decision_types[at], threshold)?;
+        let test = parse_test(decision_types[at], threshold)?;
         let children = [adopt(at, lefts[at])?, adopt(at, rights[at])?];
-        Ok(Split { feature, threshold, missing_goes_left, children })
+        Ok(Split { feature, test, children })
     };
 
     let mut splits = Vec::new();
@@ -201,18 +211,72 @@ fn parse_tree(lines: &[&str], width: usize) -> Result<Tree, String> {
     if let Some(at) = leaves.iter().position(|value| !value.is_finite()) {
         return Err(format!("leaf {at}: its value isn't finite"));
     }
-    Ok(Tree { splits, leaves })
+    Ok(Tree { splits, leaves, sets: Vec::new() })
 }
 
 /// In a decision type, bit 0 marks a categorical split and bit 1 is `default_left`. The next two
 /// bits say what counted as missing in training: nothing (0), zero (1) or NaN (2).
-fn missing_goes_left(decision_type: u8, threshold: f64) -> Result<bool, String> {
+fn parse_test(decision_type: u8, threshold: f64) -> Result<Test, String> {
+    let at_most = |missing_goes_left| Ok(Test::AtMost { threshold, missing_goes_left });
     match decision_type {
-        8 => Ok(false),
-        10 => Ok(true),
-        0 | 2 => Ok(0.0 <= threshold), // LightGBM scores a missing value as 0 at such a split.
+        8 => at_most(false),
+        10 => at_most(true),
+        0 | 2 => at_most(0.0 <= threshold), // LightGBM scores a missing value as 0 at such a split.
         4 | 6 => Err("zero_as_missing isn't supported".into()),
-        1 | 3 | 5 | 7 | 9 | 11 => Err("categorical splits aren't supported".into()),
+        1 | 3 | 5 | 7 | 9 | 11 => {
+            let set = threshold as u32;
+            let test = (f64::from(set) == threshold).then_some(Test::InSet(set as usize));
+            test.ok_or_else(|| format!("there's no set {threshold}"))
+        }
         _ => Err(format!("decision_type can't be {decision_type}")),
     }
+}
+
+/// Marks the features that categorical splits use, and reads each tree's sets. A model that has no
+/// categorical feature isn't refused for what's in the fields that describe them.
+fn read_categories(
+    ensemble: &mut Ensemble,
+    header: &Fields,
+    tree_sections: &[&[&str]],
+) -> Result<(), String> {
+    let Ensemble { features, trees } = ensemble;
+    for split in trees.iter().flat_map(|tree| &tree.splits) {
+        features[split.feature].is_categorical |= matches!(split.test, Test::InSet(_));
+    }
+    if !features.iter().any(|feature| feature.is_categorical) {
+        return Ok(());
+    }
+
+    // A lost entry would shift the rest, and give one feature another's labels.
+    if header.get("feature_infos").is_some() {
+        header.list::<String>("feature_infos", features.len())?;
+    }
+    for (number, (tree, section)) in trees.iter_mut().zip(tree_sections).enumerate() {
+        let sets = parse_sets(&section[1..], &tree.splits);
+        tree.sets = sets.map_err(|why| format!("tree {number}: {why}"))?;
+    }
+    Ok(())
+}
+
+fn parse_sets(lines: &[&str], splits: &[Split]) -> Result<Vec<Vec<u32>>, String> {
+    let fields = Fields::new(lines)?;
+    let count = fields.get("num_cat").map_or(Ok(0), |_| fields.one::<u32>("num_cat"))? as usize;
+    let boundaries: Vec<usize> = match fields.get("cat_boundaries") {
+        None | Some("") if count == 0 => vec![0],
+        _ => fields.list("cat_boundaries", count + 1)?,
+    };
+    if boundaries[0] != 0 || !boundaries.is_sorted() {
+        return Err("cat_boundaries has to start at 0, and never fall".into());
+    }
+    let words: Vec<u32> = fields.list("cat_threshold", boundaries[count])?;
+
+    for (at, split) in splits.iter().enumerate() {
+        match split.test {
+            Test::InSet(set) if set >= count => {
+                return Err(format!("split {at}: there's no set {set}"));
+            }
+            _ => {}
+        }
+    }
+    Ok(boundaries.windows(2).map(|ends| words[ends[0]..ends[1]].to_vec()).collect())
 }

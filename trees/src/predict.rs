@@ -1,6 +1,6 @@
 //! Scores batches of rows.
 
-use crate::{Ensemble, Split, Tree};
+use crate::{Ensemble, Split, Test, Tree};
 
 /// Rows go through each tree in blocks of this many, so that the tree stays in the cache.
 const BLOCK_ROWS: usize = 256;
@@ -34,8 +34,8 @@ impl Ensemble {
 impl Tree {
     /// Adds the leaf that each row of a block reaches to that row's score.
     ///
-    /// The rows go down together, a level at a time, with no branch that depends on their values.
-    /// That lets the processor work on several at once, and leaves it nothing to mispredict.
+    /// The rows go down together, a level at a time, and numeric splits have no branch that depends
+    /// on their values. That lets the processor work on several at once, with nothing to mispredict.
     fn add_leaves(&self, rows: &[f64], width: usize, scores: &mut [f64]) {
         let mut nodes = [0; BLOCK_ROWS];
 
@@ -46,7 +46,7 @@ impl Tree {
             for at in 0..std::mem::take(&mut count) {
                 let row = moving[at];
                 let split = &self.splits[nodes[row]];
-                nodes[row] = split.child(rows[row * width + split.feature]);
+                nodes[row] = self.child(split, rows[row * width + split.feature]);
                 moving[count] = row;
                 count += usize::from(nodes[row] < self.splits.len());
             }
@@ -56,11 +56,19 @@ impl Tree {
             *score += self.leaves[node - self.splits.len()];
         }
     }
+
+    fn child(&self, split: &Split, cell: f64) -> usize {
+        let goes_left = match split.test {
+            Test::AtMost { threshold, missing_goes_left } => {
+                (cell <= threshold) | (cell.is_nan() & missing_goes_left)
+            }
+            Test::InSet(set) => !cell.is_nan() && has(&self.sets[set], cell as i64),
+        };
+        split.children[usize::from(!goes_left)]
+    }
 }
 
-impl Split {
-    fn child(&self, cell: f64) -> usize {
-        let goes_left = (cell <= self.threshold) | (cell.is_nan() & self.missing_goes_left);
-        self.children[usize::from(!goes_left)]
-    }
+fn has(set: &[u32], code: i64) -> bool {
+    let Ok(code) = usize::try_from(code) else { return false };
+    set.get(code / 32).is_some_and(|word| word >> (code % 32) & 1 == 1)
 }

@@ -1,0 +1,30 @@
+// Sets of category codes, as a model's file writes them: in 32-bit words, lowest bit first.
+
+pub spec fn has(set: [u32], code: Int) -> Bool {
+  0 <= code < 32 * set.size and has_bit32(set[code / 32], code % 32)
+}
+
+// A missing value is in no set.
+pub spec fn has_cell(set: [u32], cell: F64) -> Bool {
+  cell.to_int() is some(code) and has(set, code)
+}
+
+pub fn contains(set: [u32], code: Int) -> Bool {
+  claim result == has(set, code)
+
+  code >= 0 and set.get(code / 32) is some(word) and (word >> (code % 32)) & 1 == 1
+}
+
+// Returns the lowest code in the set that's `start` or more.
+pub fn first_from(set: [u32], start: Size) -> Size? {
+  claim if result is some(found) { found >= start and has(set, found) }
+  claim every code: Int {
+    if code >= start and has(set, code) { result is some(found) and found <= code }
+  }
+
+  for code in start..32 * set.size {
+    if contains(set, code) { return code }
+  }
+
+  none
+}
