@@ -39,7 +39,37 @@ pub fn Tree.can_apply(self, test: Test) -> Bool {
 }
 
 pub fn Forest.is_well_formed(self) -> Bool {
-  @trees.all(tree => is_well_formed(tree, @features.size))
+  @trees.all(tree => is_well_formed(tree, @features.size) and @declares_sets_of(tree))
+}
+
+// Whether each feature that a tree splits by a set is marked as categorical.
+fn Forest.declares_sets_of(self, tree: Tree) -> Bool {
+  tree.nodes.all(node => {
+    :split(Split { feature, test: :in_set(_), .. }) = node else return true
+    @features.get(feature) is some(declared) and declared.is_categorical
+  })
+}
+
+// Whether no categorical feature has a constraint or a numeric split.
+pub spec fn Forest.keeps_categories_unordered(self) -> Bool {
+  (every feature in @features {
+    if feature.is_categorical { feature.constraint == :free }
+  }) and every tree in @trees { splits_suit(@features, tree) }
+}
+
+// Whether a tree splits its categorical features by sets, and the others by thresholds.
+pub spec fn splits_suit(features: [Feature], tree: Tree) -> Bool {
+  every node in tree.nodes {
+    if node is :split(split) {
+      split.feature < features.size
+        and features[split.feature].is_categorical == (split.test is :in_set(_))
+    }
+  }
+}
+
+// How a message names a feature.
+pub fn Forest.title_of(self, feature: Size) -> Text {
+  "feature {feature} ({@features[feature].name})"
 }
 
 // A row has a finite number for each feature, or NaN where it's missing.

@@ -9,6 +9,7 @@ import ./trainer
 
 const credit: Str = embed "../examples/credit.txt"
 const unfair: Str = embed "../examples/unfair.txt"
+const regions: Str = embed "../examples/regions.txt"
 
 const credit_verdict = "credit.txt: accepted: 2 trees; increasing: income; decreasing: debt\n"
 const unfair_reason = "tree 1, split 1, feature 0 (income): raising it above 90000 can lower the tree's output from 4 to 3.5"
@@ -264,5 +265,28 @@ test "a refusal numbers a split as the trainer did, and gives its tiny threshold
   with_tool(() => {
     expect verdict_on(trainer.Model { constraints: [1, 0], trees: [tree] }.file())
       == "m: refused: tree 0, split 2, feature 0 (Column_0): raising it above 1.0000000180025095e-35 can lower the tree's output from 0.25 to 0.125\n"
+  })
+}
+
+test "a categorical feature can't have a constraint or a numeric split" with scenarios {
+  constrained = regions.replace("=1 0\n", "=1 {each(1, -1)}\n")
+  with_tool(() => {
+    expect verdict_on(constrained)
+      == "m: refused: feature 1 (region) is categorical, but has a constraint\n"
+
+    // This one is only categorical by a split in the other tree.
+    mixed = regions.replace("-1:0:1:2:31:32:33:64", "[0:3]").replace("=11 10 8", "=10 10 8")
+    expect verdict_on(mixed)
+      == "m: refused: feature 1 (region) is categorical, but has a numeric split\n"
+  })
+}
+
+test "the lowest misused feature is named, for its constraint first, and before any fall"
+    with scenarios {
+  both = unfair.replace("[0:90000] [18:90]", "0:1 0:1")
+  with_tool(() => {
+    expect verdict_on(both) == "m: refused: feature 1 (debt) is categorical, but has a constraint\n"
+    expect verdict_on(both.replace("1 -1 0", "1 0 1").replace("1,-1,0", ""))
+      == "m: refused: feature 1 (debt) is categorical, but has a numeric split\n"
   })
 }

@@ -3,6 +3,7 @@ import reopen
 import tasks
 import ./forest { Constraint, Forest, Tree, value_from }
 import ./library { Ensemble, Library }
+import ./misuse
 import ./monotone
 import ./probes
 import ./sets
@@ -44,13 +45,17 @@ pub fn Model.load(file: [u8]) -> Model {
     }
   }
 
-  // A file that the library could read is only refused for a real fall, which the reason describes.
+  // A file that the library could read is only refused for a real fall or a misused categorical
+  // feature, which the reason describes.
   claim if fails Refusal(refusal) {
     Library.forest returned :failed(_)
       or any Library.forest(_) returned :ok(found) {
-        any violation: monotone.Violation {
+        (any violation: monotone.Violation {
           violation.is_real(found) and refusal.reason == explain(violation, found)
-        }
+        })
+          or any wrong: misuse.Misuse {
+            wrong.is_first_in(found) and refusal.reason == wrong.explain(found)
+          }
       }
   }
 
@@ -62,6 +67,7 @@ pub fn Model.load(file: [u8]) -> Model {
   // path instead, it could find a model there that was never checked.
   ensemble = reopen.after_crash(() => open(file))
   found = despite_crashes(() => read_forest(ensemble))
+  if misuse.find_in(found) is some(wrong) { fail Refusal { reason: wrong.explain(found) } }
   if found.features.any(feature => feature.is_categorical) {
     fail Refusal { reason: "categorical features aren't supported" }
   }
@@ -149,14 +155,13 @@ fn explain(violation: monotone.Violation, found: Forest) -> Text {
   monotone.Violation { tree, split, feature, before, after } = violation
   :split(node) = found.trees[tree].nodes[split] else panic("a violation is at a split")
   :at_most(threshold, _) = node.test else panic("a violation is at a numeric split")
-  declared = found.features[feature]
-  change = if declared.constraint == :increasing {
+  change = if found.features[feature].constraint == :increasing {
     "raising it above {threshold}"
   } else {
     "lowering it to {threshold} or below"
   }
 
-  "tree {tree}, split {split}, feature {feature} ({declared.name}): "
+  "tree {tree}, split {split}, {found.title_of(feature)}: "
     + "{change} can lower the tree's output from {before} to {after}"
 }
 

@@ -22,6 +22,19 @@ test "a split outside the width, or a leaf that isn't finite, is stopped as it l
   expect Model.load(credit) fails LibraryDown {}
 }
 
+test "a split on a set that's missing, or of a numeric feature, is stopped as it leaves the library" {
+  sim.allow_panics(max_attempts)
+  (set, is_categorical) = each((1, true), (0, false))
+  split = Split { feature: 0, test: :in_set(set), left: 1, right: 2 }
+  wrong = Forest {
+    features: [Feature { name: "a", constraint: :free, is_categorical }],
+    trees: [Tree { nodes: [:split(split), :leaf(0.0), :leaf(1.0)], sets: [[1]] }],
+  }
+
+  for _ in 0..max_attempts { Library.forest.answer_next(:ok(wrong)) }
+  expect Model.load(credit) fails LibraryDown {}
+}
+
 test "a model isn't loaded if the library scores by other trees than the ones that it reports" {
   // A leaf, a threshold by a hair, and a default direction.
   (before, after) = each(("720", "721"), ("40000", "39999.99999999999"), ("=10 8", "=8 8"))

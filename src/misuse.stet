@@ -1,0 +1,58 @@
+// Categories have no order, so a categorical feature can't have a constraint or a numeric split.
+import ./forest { Forest }
+
+pub table Problem | words: Str {
+  constraint      | "a constraint"
+  numeric_split   | "a numeric split"
+}
+
+pub data Misuse { feature: Size, problem: Problem }
+
+spec fn has_numeric_split(model: Forest, feature: Int) -> Bool {
+  any tree in model.trees {
+    any node in tree.nodes {
+      node is :split(split) and split.feature == feature and split.test is :at_most(_, _)
+    }
+  }
+}
+
+spec fn is_misused(model: Forest, feature: Int) -> Bool {
+  0 <= feature < model.features.size
+    and model.features[feature].is_categorical
+    and (model.features[feature].constraint != :free or has_numeric_split(model, feature))
+}
+
+// Whether this names the lowest feature that's misused, and its constraint if it has one.
+pub spec fn Misuse.is_first_in(self, model: Forest) -> Bool {
+  is_misused(model, @feature)
+    and (@problem == :constraint) == (model.features[@feature].constraint != :free)
+    and every lower in 0..@feature { not is_misused(model, lower) }
+}
+
+pub fn find_in(model: Forest) -> Misuse? {
+  require model.is_well_formed()
+
+  claim (result is none) == model.keeps_categories_unordered()
+  claim if result is some(found) { found.is_first_in(model) }
+
+  var is_compared = List.filled(model.features.size, false)
+  for tree in model.trees {
+    for node in tree.nodes {
+      if node is :split(split) and split.test is :at_most(_, _) {
+        is_compared[split.feature] = true
+      }
+    }
+  }
+
+  for feature, declared in model.features {
+    if not declared.is_categorical { continue }
+    if declared.constraint != :free { return Misuse { feature, problem: :constraint } }
+    if is_compared[feature] { return Misuse { feature, problem: :numeric_split } }
+  }
+
+  none
+}
+
+pub fn Misuse.explain(self, model: Forest) -> Text {
+  "{model.title_of(@feature)} is categorical, but has {@problem.words}"
+}
