@@ -176,8 +176,11 @@ fn Ensemble.scores_as_assumed(self, found: Forest, cells: [F64]) -> List<F64> {
 
 test "a batch scores as each row does alone, and as a plain walk of the trees does" (seed: u32) {
   var rng = random.new(seed), trees = List<sketches.Sketch>(), rows = List<List<F64?>>()
-  for _ in 0..5 { rows.append(sketches.all_rows()) }  // That's over two of the library's blocks.
-  for _ in 0..rng.below(8) { trees.push(sketches.random_tree(edit rng, 5)) }
+  categorical: List<Int> = each([], [1])
+
+  // That's over two of the library's blocks.
+  for _ in 0..5 { rows.append(sketches.all_rows(categorical)) }
+  for _ in 0..rng.below(8) { trees.push(sketches.random_tree(edit rng, 5, categorical)) }
   rng.shuffle(edit rows)
   rows.truncate(rng.below(rows.size + 1))
 

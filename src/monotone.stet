@@ -4,9 +4,11 @@
 // the lower leaf. Those rows part at a split on the feature. So at each such split, the check
 // compares the leaves on one side with those on the other that the same row could move to.
 // Comparing every leaf with every other would refuse trees that are monotone.
+import hint
 import ./forest {
   Feature, Forest, Split, Tree, differs_only_in, improves, is_well_formed, value_from,
 }
+import ./sets
 
 // Moving `feature` across a split in its declared direction can take a tree from `before` down to
 // `after`.
@@ -58,6 +60,7 @@ spec fn splits_on(tree: Tree, at: Size, feature: Size) -> Bool {
 // Fails with the first Violation, if there is one.
 pub fn verify(model: Forest) {
   require model.is_well_formed()
+  proved require model.keeps_categories_unordered()
 
   claim if succeeds { forest.is_monotone(model) }
 
@@ -66,10 +69,10 @@ pub fn verify(model: Forest) {
   claim if fails Violation(found) { found.is_real(model) }
   claim terminates
 
-  var region = List.filled(model.features.size, Range.whole())
+  var region = List.filled(model.features.size, Values.whole())
   for number, tree in model.trees {
     invariant region.size == model.features.size
-    invariant every range in region { identical(range, Range.whole()) }
+    invariant every values in region { identical(values, Values.whole()) }
     invariant every done in model.trees[..number] { forest.tree_is_monotone(model.features, done) }
 
     walk = Walk {
@@ -96,7 +99,7 @@ spec fn is_number_on(side: Side, split: Split, cell: F64) -> Bool {
     and if side == :left { cell <= threshold } else { cell > threshold }
 }
 
-// The values that a feature can have on the way to a node. A *region* has a Range for each feature.
+// The values that a numeric feature can have on the way to a node.
 type Range { above: F64, up_to: F64, may_be_missing: Bool }
 
 fn Range.whole() -> Range {
@@ -109,40 +112,95 @@ spec fn Range.has(self, cell: F64) -> Bool {
   if cell.is_nan() { @may_be_missing } else { @above < cell <= @up_to }
 }
 
-spec fn is_in(region: [Range], row: [F64]) -> Bool {
-  row.size == region.size and every feature in 0..row.size { region[feature].has(row[feature]) }
-}
-
-// Whether a region has a row, and only has rows that a caller could send. The check never enters
-// any other region, which is why each fall that it finds is real.
-spec fn is_inhabited(region: [Range]) -> Bool {
-  every range in region { range.is_inhabited() }
-}
-
 spec fn Range.is_inhabited(self) -> Bool {
   not @is_empty() and not @above.is_nan() and @up_to <= F64.max_value()
 }
 
-spec fn some_row_in(region: [Range]) -> [F64] {
-  claim if is_inhabited(region) { is_in(region, result) }
-
-  region.map(range => if range.above < range.up_to { range.up_to } else { F64.nan() })
-}
-
-// The values that a split sends to one side.
-fn Range.part(self, tree: Tree, split: Split, side: Side) -> Range {
-  proved require tree.can_apply(split.test)
+// The values that a numeric split sends to one side.
+fn Range.part(self, threshold: F64, missing_goes_left: Bool, side: Side) -> Range {
+  proved require not threshold.is_nan()
 
   claim every cell: F64 {
-    result.has(cell) == (@has(cell) and forest.goes_left(tree, split, cell) == (side == :left))
+    goes_left = if cell.is_nan() { missing_goes_left } else { cell <= threshold }
+    result.has(cell) == (@has(cell) and goes_left == (side == :left))
   }
 
-  :at_most(threshold, missing_goes_left) = split.test else panic("categories are refused")
   may_be_missing = @may_be_missing and missing_goes_left == (side == :left)
   match side {
     :left => Range { above: @above, up_to: min(@up_to, threshold), may_be_missing }
     :right => Range { above: max(@above, threshold), up_to: @up_to, may_be_missing }
   }
+}
+
+// The values that a categorical feature can have on the way to a node.
+type Codes =
+  | among(List<u32>)    // the codes in a set
+  | outside(List<u32>)  // every other code, and the missing value
+
+fn Codes.is_empty(self) -> Bool { self is :among(set) and sets.is_empty(set) }
+
+spec fn Codes.has(self, cell: F64) -> Bool {
+  match self {
+    :among(set) => sets.has_cell(set, cell)
+    :outside(set) => not sets.has_cell(set, cell)
+  }
+}
+
+// The values that a split by `set` sends to one side.
+fn Codes.part(self, set: [u32], side: Side) -> Codes {
+  claim every cell: F64 {
+    result.has(cell) == (@has(cell) and sets.has_cell(set, cell) == (side == :left))
+  }
+
+  match (self, side) {
+    (:among(codes), :left) => :among(sets.intersection(codes, set))
+    (:among(codes), :right) => :among(sets.difference(codes, set))
+    (:outside(codes), :left) => :among(sets.difference(set, codes))
+    (:outside(codes), :right) => :outside(sets.union(codes, set))
+  }
+}
+
+// A *region* has one of these for each feature. Splits only narrow the half that suits the feature.
+// It isn't a variant, since that slowed the check of numeric splits.
+type Values { range: Range, codes: Codes }
+
+fn Values.whole() -> Values { Values { range: Range.whole(), codes: :outside([]) } }
+
+spec fn Values.has(self, cell: F64) -> Bool { @range.has(cell) and @codes.has(cell) }
+
+spec fn is_in(region: [Values], row: [F64]) -> Bool {
+  row.size == region.size and every feature in 0..row.size { region[feature].has(row[feature]) }
+}
+
+// Whether a region has a row, and only has rows of finite or missing values. The check never enters
+// any other region, which is why each fall that it finds is real.
+spec fn is_inhabited(features: [Feature], region: [Values]) -> Bool {
+  region.size == features.size and every at, values in region { values.is_inhabited(features[at]) }
+}
+
+spec fn Values.is_inhabited(self, feature: Feature) -> Bool {
+  if feature.is_categorical {
+    not @codes.is_empty() and identical(@range, Range.whole())
+  } else {
+    @range.is_inhabited() and @codes is :outside(set) and set.size == 0
+  }
+}
+
+spec fn Values.example(self, feature: Feature) -> F64 {
+  claim if @is_inhabited(feature) { @has(result) }
+
+  if not feature.is_categorical and @range.above < @range.up_to { return @range.up_to }
+  if @codes is :among(set) and sets.first_from(set, 0) is some(code) {
+    F64(code)
+  } else {
+    F64.nan()
+  }
+}
+
+spec fn some_row_in(features: [Feature], region: [Values]) -> [F64] {
+  claim if is_inhabited(features, region) { is_in(region, result) }
+
+  range_list(0, min(features.size, region.size)).map(at => region[at].example(features[at]))
 }
 
 // The lowest and highest leaves below a node, whether or not a row can reach them.
@@ -185,12 +243,15 @@ fn bounds_of(tree: Tree, width: Size) -> List<Bounds> {
 // One tree that's being checked. Each of its methods narrows the region as it descends, and has put
 // it back if it succeeds.
 type Walk { number: Size, features: [Feature], tree: read Tree, bounds: List<Bounds> }
-  claim is_well_formed(@tree, @features.size)
+  claim is_well_formed(@tree, @features.size) and forest.splits_suit(@features, @tree)
+  claim every feature in @features {
+    if feature.is_categorical { feature.constraint == :free }
+  }
   claim @bounds.size == @tree.nodes.size
     and every at in 0..@tree.nodes.size { covers(@tree, @bounds, at) }
 
-spec fn Walk.fits(self, at: Size, region: [Range]) -> Bool {
-  at < @tree.nodes.size and region.size == @features.size and is_inhabited(region)
+spec fn Walk.fits(self, at: Size, region: [Values]) -> Bool {
+  at < @tree.nodes.size and is_inhabited(@features, region)
 }
 
 proof fn stays_in_bounds(walk: Walk, at: Size) {
@@ -217,8 +278,44 @@ spec fn Violation.is_at(self, tree: Size, split: Size, feature: Size) -> Bool {
   @tree == tree and @split == split and @feature == feature and @after < @before
 }
 
+// Visits each child of a split that a row of the region can reach, with the part of the region that
+// does.
+inline fn Walk.visit_children(
+  self,
+  split: Split,
+  edit region: List<Values>,
+  visit: fn(Size, edit List<Values>) fails Violation,
+) {
+  match split.test {
+    :at_most(threshold, missing_goes_left) => {
+      range = region[split.feature].range
+      region[split.feature].range = range.part(threshold, missing_goes_left, :left)
+      if not region[split.feature].range.is_empty() { visit(split.left, edit region) }
+      region[split.feature].range = range.part(threshold, missing_goes_left, :right)
+      if not region[split.feature].range.is_empty() { visit(split.right, edit region) }
+      region[split.feature].range = range
+    }
+    :in_set(set) => visit_by_set(split, @tree.sets[set], edit region, visit)
+  }
+}
+
+fn visit_by_set(
+  split: Split,
+  set: [u32],
+  edit region: List<Values>,
+  visit: fn(Size, edit List<Values>) fails Violation,
+) {
+  hint.no_inline()  // It would slow down the check of numeric splits.
+  left = region[split.feature].codes.part(set, :left)
+  codes = replace(edit region[split.feature].codes, left)
+  if not region[split.feature].codes.is_empty() { visit(split.left, edit region) }
+  region[split.feature].codes = codes.part(set, :right)
+  if not region[split.feature].codes.is_empty() { visit(split.right, edit region) }
+  region[split.feature].codes = codes
+}
+
 // Checks every split from `at` down that a row of the region can reach.
-fn Walk.verify_subtree(self, at: Size, edit region: List<Range>) {
+fn Walk.verify_subtree(self, at: Size, edit region: List<Values>) {
   proved require @fits(at, region)
   decreases @tree.nodes.size - at
 
@@ -250,12 +347,7 @@ fn Walk.verify_subtree(self, at: Size, edit region: List<Range>) {
     :free => {}
   }
 
-  range = region[split.feature]
-  region[split.feature] = range.part(@tree, split, :left)
-  if not region[split.feature].is_empty() { @verify_subtree(split.left, edit region) }
-  region[split.feature] = range.part(@tree, split, :right)
-  if not region[split.feature].is_empty() { @verify_subtree(split.right, edit region) }
-  region[split.feature] = range
+  @visit_children(split, edit region, (next, edit part) => @verify_subtree(next, edit part))
 }
 
 // Checks that no row of the region loses by crossing a split from its worse side to its better one.
@@ -265,9 +357,10 @@ fn Walk.verify_split(
   split: Split,
   worse: Side,
   better: Side,
-  edit region: List<Range>,
+  edit region: List<Values>,
 ) {
   proved require @fits(at, region) and identical(@tree.nodes[at], :split(split))
+  proved require split.test is :at_most(_, _)
 
   claim if succeeds { identical(region, old region) }
   claim if succeeds {
@@ -295,26 +388,28 @@ fn Walk.verify_split(
     }
   }
 
-  range = region[split.feature]
+  :at_most(threshold, missing_goes_left) = split.test else panic("a declared feature is numeric")
+  range = region[split.feature].range
 
   // A missing value is neither higher nor lower than another, so it takes no part in a crossing.
   numbers = Range { ..range, may_be_missing: false }
-  start = numbers.part(@tree, split, worse)
-  end = numbers.part(@tree, split, better)
+  start = numbers.part(threshold, missing_goes_left, worse)
+  end = numbers.part(threshold, missing_goes_left, better)
   if start.is_empty() or end.is_empty() { return }
 
-  region[split.feature] = start
+  region[split.feature].range = start
   crossing = Crossing { split: at, feature: split.feature, range: end, to: child(split, better) }
   @verify_crossing(child(split, worse), crossing, edit region)
-  region[split.feature] = range
+  region[split.feature].range = range
 }
 
 // Follows the region's rows from `at` to each leaf that they reach before the crossing.
-fn Walk.verify_crossing(self, at: Size, crossing: Crossing, edit region: List<Range>) {
+fn Walk.verify_crossing(self, at: Size, crossing: Crossing, edit region: List<Values>) {
   proved require @fits(at, region)
     and crossing.to < @tree.nodes.size
     and crossing.feature < region.size
   proved require crossing.range.is_inhabited()
+  proved require not @features[crossing.feature].is_categorical
   decreases @tree.nodes.size - at
 
   claim if succeeds { identical(region, old region) }
@@ -344,11 +439,11 @@ fn Walk.verify_crossing(self, at: Size, crossing: Crossing, edit region: List<Ra
   if @bounds[at].highest <= @bounds[crossing.to].lowest { return }
   match @tree.nodes[at] {
     :leaf(before) => {
-      range = region[crossing.feature]
-      region[crossing.feature] = crossing.range
+      range = region[crossing.feature].range
+      region[crossing.feature].range = crossing.range
 
       // Any row after the crossing can be moved back, to one that reaches this leaf.
-      spec back = some_row_in(old region)[crossing.feature]
+      spec back = some_row_in(@features, old region)[crossing.feature]
       prove every moved: List<F64> {
         if is_in(region, moved) {
           row = moved.with_item_at(crossing.feature, back)
@@ -357,27 +452,20 @@ fn Walk.verify_crossing(self, at: Size, crossing: Crossing, edit region: List<Ra
       }
 
       @verify_floor(crossing.to, before, crossing, edit region)
-      region[crossing.feature] = range
+      region[crossing.feature].range = range
     }
     :split(split) => {
-      range = region[split.feature]
-      region[split.feature] = range.part(@tree, split, :left)
-      if not region[split.feature].is_empty() {
-        @verify_crossing(split.left, crossing, edit region)
-      }
-
-      region[split.feature] = range.part(@tree, split, :right)
-      if not region[split.feature].is_empty() {
-        @verify_crossing(split.right, crossing, edit region)
-      }
-
-      region[split.feature] = range
+      @visit_children(
+        split,
+        edit region,
+        (next, edit part) => @verify_crossing(next, crossing, edit part),
+      )
     }
   }
 }
 
 // Checks that from `at`, no row of the region reaches a leaf that's lower than `before`.
-fn Walk.verify_floor(self, at: Size, before: F64, crossing: Crossing, edit region: List<Range>) {
+fn Walk.verify_floor(self, at: Size, before: F64, crossing: Crossing, edit region: List<Values>) {
   proved require @fits(at, region) and before.is_finite()
   decreases @tree.nodes.size - at
 
@@ -397,7 +485,7 @@ fn Walk.verify_floor(self, at: Size, before: F64, crossing: Crossing, edit regio
   }
 
   proof stays_in_bounds(self, at)
-  prove is_in(region, some_row_in(region))
+  prove is_in(region, some_row_in(@features, region))
   if before <= @bounds[at].lowest { return }
   match @tree.nodes[at] {
     :leaf(after) => fail Violation {
@@ -408,18 +496,11 @@ fn Walk.verify_floor(self, at: Size, before: F64, crossing: Crossing, edit regio
       after,
     }
     :split(split) => {
-      range = region[split.feature]
-      region[split.feature] = range.part(@tree, split, :left)
-      if not region[split.feature].is_empty() {
-        @verify_floor(split.left, before, crossing, edit region)
-      }
-
-      region[split.feature] = range.part(@tree, split, :right)
-      if not region[split.feature].is_empty() {
-        @verify_floor(split.right, before, crossing, edit region)
-      }
-
-      region[split.feature] = range
+      @visit_children(
+        split,
+        edit region,
+        (next, edit part) => @verify_floor(next, before, crossing, edit part),
+      )
     }
   }
 }

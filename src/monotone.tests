@@ -50,6 +50,34 @@ test "a fall is refused even if another tree makes up for it" {
   expect violation([1, 0, 0], [step(0, 0.0, 0.0, 9.0), step(0, 0.0, 1.0, 0.0)]) is not none
 }
 
+fn by_set(take set: List<Int>, take left: Sketch, take right: Sketch) -> Sketch {
+  :fork(Test { feature: 1, set }, left, right)
+}
+
+test "a fall only counts if one category takes both rows to its leaves" {
+  before = by_set([1, 2, 40], by_set([1, 40], :leaf(6.0), :leaf(2.0)), :leaf(1.0))
+  expect violation([1, 0, 0], [fork(0, 0.0, before, by_set([2, 3], :leaf(3.0), :leaf(7.0)))])
+    is none
+  expect violation([1, 0, 0], [fork(0, 0.0, before, by_set([3, 40], :leaf(3.0), :leaf(7.0)))])
+    == Violation { tree: 0, split: 0, feature: 0, before: 6.0, after: 3.0 }
+}
+
+test "sets that meet in pairs, but have no code in common, hide a fall" {
+  tree = by_set(
+    [1, 2],
+    by_set([2, 3], by_set([1, 3], step(0, 0.0, 9.0, 1.0), :leaf(0.0)), :leaf(0.0)),
+    :leaf(0.0),
+  )
+  expect violation([1, 0, 0], [tree]) is none
+}
+
+test "a fall that only shows outside every set is refused" {
+  all: List<Int> = List.filled_by(32, code => code)
+  tree = fork(0, 0.0, by_set(all, :leaf(1.0), :leaf(5.0)), by_set(all, :leaf(2.0), :leaf(4.0)))
+  expect violation([1, 0, 0], [tree])
+    == Violation { tree: 0, split: 0, feature: 0, before: 5.0, after: 4.0 }
+}
+
 fn split_count(tree: Sketch) -> Size {
   if tree is :fork(_, left, right) { 1 + split_count(left) + split_count(right) } else { 0 }
 }
@@ -63,9 +91,14 @@ fn parting_split(tree: Sketch, a: [F64?], b: [F64?]) -> Size {
 }
 
 // Finds every violation by trying each row with each better value of each feature.
-fn all_violations(constraints: [Int], number: Size, tree: Sketch) -> List<Violation> {
+fn all_violations(
+  constraints: [Int],
+  number: Size,
+  tree: Sketch,
+  categorical: [Int] = [],
+) -> List<Violation> {
   var found = List<Violation>()
-  for row in sketches.all_rows() {
+  for row in sketches.all_rows(categorical) {
     for feature, sign in constraints {
       from = row[feature] else continue
       for to in sketches.levels.filter(level => (level - from) * F64(sign) > 0.0) {
@@ -98,6 +131,18 @@ test "a model is refused exactly when a tree can fall, and the refusal names a r
   }
 
   match violation(constraints, trees) {
+    some(found) => expect expected.has(found)
+    none => expect expected == []
+  }
+}
+
+test "the same holds of trees that have categorical splits" (seed: u32) {
+  var rng = random.new(seed)
+  categorical: List<Int> = each([1], [1, 2])
+  constraints = [2 * rng.below(2) - 1, 0, 0]
+  tree = sketches.random_tree(edit rng, 2 + rng.below(4), categorical)
+  expected = all_violations(constraints, 0, tree, categorical)
+  match violation(constraints, [tree]) {
     some(found) => expect expected.has(found)
     none => expect expected == []
   }

@@ -15,6 +15,12 @@ pub fn contains(set: [u32], code: Int) -> Bool {
   code >= 0 and set.get(code / 32) is some(word) and (word >> (code % 32)) & 1 == 1
 }
 
+pub fn is_empty(set: [u32]) -> Bool {
+  claim result == (first_from(set, 0) is none)
+
+  set.all(word => word == 0)
+}
+
 // Returns the lowest code in the set that's `start` or more.
 pub fn first_from(set: [u32], start: Size) -> Size? {
   claim if result is some(found) { found >= start and has(set, found) }
@@ -28,3 +34,24 @@ pub fn first_from(set: [u32], start: Size) -> Size? {
 
   none
 }
+
+pub fn intersection(a: [u32], b: [u32]) -> List<u32> {
+  claim every code: Int { has(result, code) == (has(a, code) and has(b, code)) }
+
+  List.filled_by(min(a.size, b.size), at => a[at] & b[at])
+}
+
+pub fn union(a: [u32], b: [u32]) -> List<u32> {
+  claim every code: Int { has(result, code) == (has(a, code) or has(b, code)) }
+
+  List.filled_by(max(a.size, b.size), at => word_at(a, at) | word_at(b, at))
+}
+
+pub fn difference(a: [u32], b: [u32]) -> List<u32> {
+  claim every code: Int { has(result, code) == (has(a, code) and not has(b, code)) }
+
+  List.filled_by(a.size, at => a[at] & ~word_at(b, at))
+}
+
+// A set has no codes beyond its last word.
+fn word_at(set: [u32], at: Size) -> u32 { set.get(at) else 0 }

@@ -11,10 +11,21 @@ const thresholds = [-1.0, 0.0, 1.0]
 // row does.
 pub const levels = [-1.0, 0.0, 1.0, 1.5]
 
-pub data Test { feature: Size, threshold: F64, missing_goes_left: Bool = false }
+// Sets are drawn from these, which lie at the ends of words. No set has the last one.
+const codes = [0, 31, 32, 95, 96]
+
+// A test that has a set is categorical, and its threshold isn't used.
+pub data Test {
+  feature: Size,
+  threshold: F64 = 0.0,
+  missing_goes_left: Bool = false,
+  set: List<Int>? = none,
+}
+
 pub type Sketch = leaf(F64) | fork(Test, Sketch, Sketch)
 
 pub fn Test.sends_left(self, row: [F64?]) -> Bool {
+  if @set is some(set) { return set.any(code => row[@feature] == F64(code)) }
   if row[@feature] is some(cell) { cell <= @threshold } else { @missing_goes_left }
 }
 
@@ -36,29 +47,45 @@ pub fn score(trees: [Sketch], row: [F64?]) -> F64 {
 }
 
 // Leaves are tenths, whose sums depend on the order that they're added in.
-pub fn random_tree(edit rng: random.Rng, depth: Int) -> Sketch {
+pub fn random_tree(edit rng: random.Rng, depth: Int, categorical: [Int] = []) -> Sketch {
   if depth == 0 or rng.below(5) == 0 { return :leaf(F64(rng.below(4) - 1) / 10.0) }
-  test = Test {
+  var test = Test {
     feature: rng.below(width),
     threshold: thresholds[rng.below(thresholds.size)],
     missing_goes_left: rng.below(2) == 0,
   }
 
-  left = random_tree(edit rng, depth - 1)
-  :fork(test, left, random_tree(edit rng, depth - 1))
+  if categorical.has(test.feature) {
+    test.set = codes[..codes.size - 1].filter(_ => rng.chance(0.5))
+  }
+
+  left = random_tree(edit rng, depth - 1, categorical)
+  :fork(test, left, random_tree(edit rng, depth - 1, categorical))
 }
 
-// Every row whose features are each missing or at one of the levels.
-pub fn all_rows() -> List<List<F64?>> {
-  var cells: List<F64?> = [none], rows = List<List<F64?>>()
-  for level in levels { cells.push(level) }
-  for a in cells {
-    for b in cells {
-      for c in cells { rows.push([a, b, c]) }
+// Every row whose features are each missing, or at one of the levels or codes.
+pub fn all_rows(categorical: [Int] = []) -> List<List<F64?>> {
+  var rows = List<List<F64?>>()
+  for a in all_cells(categorical.has(0)) {
+    for b in all_cells(categorical.has(1)) {
+      for c in all_cells(categorical.has(2)) { rows.push([a, b, c]) }
     }
   }
 
   rows
+}
+
+fn all_cells(is_categorical: Bool) -> List<F64?> {
+  var cells: List<F64?> = [none]
+  for value in if is_categorical {
+    codes.map(code => F64(code))
+  } else {
+    levels.map(level => level)
+  } {
+    cells.push(value)
+  }
+
+  cells
 }
 
 data SplitColumns { test: Test, left: Int = 0, right: Int = 0 }
@@ -89,10 +116,10 @@ pub fn model_file(constraints: [Int], trees: [Sketch]) -> Text {
   for number, tree in trees {
     var splits = List<SplitColumns>(), leaves = List<F64>()
     _ = flatten(tree, edit splits, edit leaves)
-    decision_types = splits.map(split => if split.test.missing_goes_left { 10 } else { 8 })
+    decision_types = splits.map(split => decision_type(split.test))
     file.add("\nTree={number}\nnum_leaves={leaves.size}\n")
     add_field(edit file, "split_feature", splits.map(split => "{split.test.feature}"))
-    add_field(edit file, "threshold", splits.map(split => "{split.test.threshold}"))
+    add_tests(edit file, splits.map(split => split.test))
     add_field(edit file, "decision_type", decision_types.map(code => "{code}"))
     add_field(edit file, "left_child", splits.map(split => "{split.left}"))
     add_field(edit file, "right_child", splits.map(split => "{split.right}"))
@@ -100,6 +127,35 @@ pub fn model_file(constraints: [Int], trees: [Sketch]) -> Text {
   }
 
   file + "\nend of trees\n"
+}
+
+fn decision_type(test: Test) -> Int {
+  (if test.missing_goes_left { 10 } else { 8 }) + if test.set is none { 0 } else { 1 }
+}
+
+// Writes a tree's thresholds and sets.
+fn add_tests(edit file: Text, tests: [Test]) {
+  var column = List<Text>(), boundaries: List<Int> = [0], words = List<Int>()
+  for test in tests {
+    if test.set is some(set) {
+      column.push("{boundaries.size - 1}")
+      start = words.size
+      for code in set {
+        words.grow_to(start + code / 32 + 1, 0)
+        words[start + code / 32] += 1 << (code % 32)
+      }
+
+      boundaries.push(words.size)
+    } else {
+      column.push("{test.threshold}")
+    }
+  }
+
+  add_field(edit file, "threshold", column)
+  if boundaries.size == 1 { return }
+  file.add("num_cat={boundaries.size - 1}\n")
+  add_field(edit file, "cat_boundaries", boundaries.map(boundary => "{boundary}"))
+  add_field(edit file, "cat_threshold", words.map(word => "{word}"))
 }
 
 fn add_field(edit file: Text, name: Str, values: [Text]) { file.add("{name}={values.join(" ")}\n") }
