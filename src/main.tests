@@ -177,11 +177,13 @@ test "a bad request gets an error and no scores" with scenarios {
   with_tool(() => {
     expect answer_for_rows("[[1,2,3],[1,2],[1,2,3,4]]")
       == `{"error":"row 1 has 2 features, but the model takes 3"}`
-    expect answer_for_rows(`[[1,2,"Infinity"]]`)
-      == `{"error":"row 0 has a number that isn't finite"}`
-    expect answer_for_rows(`[[1,2,"NaN"]]`) == `{"error":"row 0 has a number that isn't finite"}`
+    for cell in [`"Infinity"`, `"NaN"`, "1e999", `"22"`, "true"] {
+      expect answer_for_rows("[[1,2,3],[1,{cell},{cell}],[1]]")
+        == `{"error":"row 1, feature 1 (debt): not a number"}`
+    }
+
     expect answer_to(`{"model":"x","rows":[]}`) == `{"error":"there's no model x"}`
-    for line in ["", "[", `{"model":"credit.txt"}`, `{"model":"credit.txt","rows":[[1,2,1e999]]}`] {
+    for line in ["", "[", `{"model":"credit.txt"}`, `{"model":"credit.txt","rows":[[1,2,[3]]]}`] {
       expect answer_to(line).starts_with(`{"error":"bad request: `)
     }
   })
@@ -288,5 +290,97 @@ test "the lowest misused feature is named, for its constraint first, and before 
     expect verdict_on(both) == "m: refused: feature 1 (debt) is categorical, but has a constraint\n"
     expect verdict_on(both.replace("1 -1 0", "1 0 1").replace("1,-1,0", ""))
       == "m: refused: feature 1 (debt) is categorical, but has a numeric split\n"
+  })
+}
+
+// What a server of one model answers to a batch.
+fn answer_of(file: Str, rows: Str) -> Text {
+  scenarios.write_file("m", file)
+  run_command("serve m", input: `{"model":"m","rows":` + rows + "}").stdout.trim_suffix("\n")
+}
+
+test "a model with no labels is served by code" with scenarios {
+  with_tool(() => {
+    expect verdict_on(regions)
+      == "m: accepted: 2 trees; increasing: income; nothing decreasing; categorical by code: region\n"
+    rows = "[[30000,0],[30000,1],[50000,31],[50000,32],[50000,33],[50000,64],[50000,65],"
+      + "[50000,4294967297],[null,null],[null,1.0],[50000,1e999]]"
+    expect answer_of(regions, rows)
+      == `{"scores":[302.5,500.25,600.25,450.25,602.5,449,450.25,450.25,450.25,500.25,450.25]}`
+    expect answer_of(regions, "[[50000,33]]") == `{"scores":[602.5]}`
+    expect answer_of(regions, "[[1,2]]") == `{"scores":[300.25]}`
+  })
+}
+
+test "the first bad row is reported, for its width or else its lowest bad feature" with scenarios {
+  with_tool(() => {
+    for (rows, error) in [
+      ("[[1,1],[1,1.5]]", "row 1, feature 1 (region): not a code"),
+      ("[[1,-1]]", "row 0, feature 1 (region): not a code"),
+      (`[[1,"north"]]`, "row 0, feature 1 (region): not a code"),
+      (`[[1,"NaN"]]`, "row 0, feature 1 (region): not a code"),
+      ("[[1,true]]", "row 0, feature 1 (region): not a code"),
+      (`[["high",-1]]`, "row 0, feature 0 (income): not a number"),
+      ("[[1,0.5],[1]]", "row 0, feature 1 (region): not a code"),
+      (`[["high"],[1,0.5]]`, "row 0 has 1 feature, but the model takes 2"),
+    ] {
+      expect answer_of(regions, rows) == "\{\"error\":\"{error}\"}"
+    }
+  })
+}
+
+test "whatever a row's categories, its score is the plain one, and never falls" (seed: u32)
+    with scenarios {
+  var rng = random.new(seed), trees = List<sketches.Sketch>()
+  for _ in 0..2 { trees.push(sketches.random_tree(edit rng, 3, [1, 2])) }
+  rows = sketches.all_rows([1, 2]).filter(row => row[0] is not none)
+  with_tool(() => {
+    scenarios.write_file("m", sketches.model_file([1, 0, 0], trees))
+    result = run_command("serve m", input: request_for("m", rows))
+    if result.stderr.starts_with("m: refused: tree") {
+      expect result.exit_code == 1 and result.stdout == ""
+      return
+    }
+
+    scores = scores_in(result.stdout)
+    expect scores == rows.map(row => sketches.score(trees, row))
+    stride = rows.size / sketches.levels.size
+    for at in stride..rows.size { expect scores[at - stride] <= scores[at] }
+  })
+}
+
+// A model of income and region, whose second tree has these lines.
+fn model_with(tree: [Str]) -> Text {
+  regions.cut_text("Tree=0").0
+    + "Tree=0\nnum_leaves=1\nleaf_value=0.5\nTree=1\n{tree.join("\n")}\nend of trees\n"
+}
+
+test "a fall is refused exactly when one region takes both rows to its leaves" with scenarios {
+  apart = model_with([
+    "num_leaves=6\nnum_cat=4\nsplit_feature=0 1 1 1 1\nthreshold=50000 0 1 2 3",
+    "decision_type=10 9 9 9 9\nleft_child=1 3 -2 -3 -5\nright_child=2 -1 4 -4 -6",
+    "leaf_value=1 9 8 5 6 2\ncat_boundaries=0 2 3 4 6\ncat_threshold=6 256 12 12 2 256",
+  ])
+
+  hidden = model_with([
+    "num_leaves=6\nnum_cat=3\nsplit_feature=1 1 1 0 0\nthreshold=0 1 2 50000 50000",
+    "decision_type=9 9 9 10 10\nleft_child=1 3 4 -3 -5\nright_child=2 -1 -2 -4 -6",
+    "leaf_value=4 3 9 1 7 2\ncat_boundaries=0 1 3 4\ncat_threshold=6 8 256 2",
+  ])
+
+  rest = model_with([
+    "num_leaves=4\nnum_cat=2\nsplit_feature=0 1 1\nthreshold=50000 0 1",
+    "decision_type=10 9 9\nleft_child=1 -1 -3\nright_child=2 -2 -4",
+    "leaf_value=1 5 2 4\ncat_boundaries=0 2 4\ncat_threshold=15 256 15 256",
+  ])
+
+  accepted =
+    "m: accepted: 2 trees; increasing: income; nothing decreasing; categorical by code: region\n"
+  refused = "m: refused: tree 1, split 0, feature 0 (income): raising it above 50000 can lower the tree's output"
+  with_tool(() => {
+    expect verdict_on(apart) == accepted
+    expect verdict_on(hidden) == accepted
+    expect verdict_on(apart.replace("256 12 12", "256 8 12")) == "{refused} from 8 to 2\n"
+    expect verdict_on(rest) == "{refused} from 5 to 4\n"
   })
 }

@@ -1,6 +1,7 @@
 // Models that have passed the check. Only this module may call the library.
 import reopen
 import tasks
+import ./columns { Cell, Column, columns_for }
 import ./forest { Constraint, Forest, Tree, value_from }
 import ./library { Ensemble, Library }
 import ./misuse
@@ -8,10 +9,10 @@ import ./monotone
 import ./probes
 import ./sets
 
-pub type Model { ensemble: Ensemble, forest: Forest }
+pub type Model { ensemble: Ensemble, forest: Forest, columns: List<Column> }
   // There's no such thing as a Model that breaks a declared constraint.
   claim forest.is_monotone(@forest)
-  claim @forest.is_well_formed()
+  claim @forest.is_well_formed() and @columns.size == @forest.features.size
 
   // This is spelled out, so that it doesn't rest on what `is_well_formed` tests.
   claim every tree in @forest.trees {
@@ -68,12 +69,9 @@ pub fn Model.load(file: [u8]) -> Model {
   ensemble = reopen.after_crash(() => open(file))
   found = despite_crashes(() => read_forest(ensemble))
   if misuse.find_in(found) is some(wrong) { fail Refusal { reason: wrong.explain(found) } }
-  if found.features.any(feature => feature.is_categorical) {
-    fail Refusal { reason: "categorical features aren't supported" }
-  }
-
+  columns = columns_for(found)
   monotone.verify(found) catch violation { fail Refusal { reason: explain(violation, found) } }
-  model = Model { ensemble, forest: found }
+  model = Model { ensemble, forest: found, columns }
   model.try_out()
   model
 }
@@ -165,7 +163,92 @@ fn explain(violation: monotone.Violation, found: Forest) -> Text {
     + "{change} can lower the tree's output from {before} to {after}"
 }
 
-pub type BadRow = wrong_width(row: Size, size: Size, width: Size) | not_finite(row: Size)
+pub type BadRow =
+  | wrong_width(row: Size, size: Size, width: Size)
+  | wrong_cell(row: Size, feature: Size)
+
+pub fn Model.describe(self, problem: BadRow) -> Text {
+  match problem {
+    :wrong_width(row, size, width) =>
+      "row {row} has {size.with_noun("feature", "features")}, but the model takes {width}"
+    :wrong_cell(row, feature) =>
+      "row {row}, {@forest.title_of(feature)}: not a {@columns[feature].noun()}"
+  }
+}
+
+// Whether every feature is numeric, so that a caller's numbers can be scored as they are.
+pub fn Model.is_numeric(self) -> Bool {
+  claim result == every feature in @forest.features { not feature.is_categorical }
+
+  not @forest.features.any(feature => feature.is_categorical)
+}
+
+// Whether a cell is missing, or is one that its feature takes.
+spec fn Model.takes_cell(self, feature: Int, cell: Cell?) -> Bool {
+  0 <= feature < @columns.size
+    and if cell is some(sent) { @columns[feature].read(sent) is not none }
+}
+
+spec fn Model.takes_row(self, row: [Cell?]) -> Bool {
+  row.size == @columns.size and every feature, cell in row { @takes_cell(feature, cell) }
+}
+
+pub spec fn Model.takes_cells(self, rows: [List<Cell?>]) -> Bool {
+  every row in rows { @takes_row(row) }
+}
+
+// Whether each cell of `sent` was read by its own feature's column, and what's missing stayed so.
+spec fn Model.reads_row_as(self, sent: [Cell?], row: [F64?]) -> Bool {
+  sent.size == @columns.size and row.size == sent.size and every feature, cell in sent {
+    match cell {
+      some(given) =>
+        row[feature] is not none and identical(row[feature], @columns[feature].read(given))
+      none => row[feature] is none
+    }
+  }
+}
+
+pub spec fn Model.reads_as(self, sent: [List<Cell?>], rows: [List<F64?>]) -> Bool {
+  rows.size == sent.size and every number, row in sent { @reads_row_as(row, rows[number]) }
+}
+
+// Turns a caller's cells into the numbers and codes that the trees read.
+pub fn Model.read_rows(self, sent: [List<Cell?>]) -> List<List<F64?>> {
+  claim succeeds == @takes_cells(sent)
+  claim if succeeds { @reads_as(sent, result) and @takes(result) }
+
+  // The first bad row is blamed, for its width if that's wrong, or else for its lowest bad feature.
+  claim if fails BadRow(problem) {
+    match problem {
+      :wrong_width(number, size, wanted) => number < sent.size
+        and @takes_cells(sent[..number])
+        and size == sent[number].size
+        and size != wanted
+        and wanted == @columns.size
+      :wrong_cell(number, feature) => number < sent.size
+        and @takes_cells(sent[..number])
+        and feature < sent[number].size == @columns.size
+        and not @takes_cell(feature, sent[number][feature])
+        and every lower in 0..feature { @takes_cell(lower, sent[number][lower]) }
+    }
+  }
+
+  var rows = List<List<F64?>>()
+  for number, row in sent { rows.push(@read_row(number, row)) }
+  rows
+}
+
+fn Model.read_row(self, number: Size, sent: [Cell?]) -> List<F64?> {
+  if sent.size != @columns.size { fail BadRow.wrong_width(number, sent.size, @columns.size) }
+  var row: List<F64?> = List.filled(sent.size, none)
+  for feature, cell in sent {
+    given = cell else continue
+    value = @columns[feature].read(given) else fail BadRow.wrong_cell(number, feature)
+    row[feature] = value
+  }
+
+  row
+}
 
 spec fn is_valid_row(row: [F64?], width: Int) -> Bool {
   row.size == width and every cell in row {
@@ -272,15 +355,19 @@ fn flatten(rows: [List<F64?>], width: Size) -> List<F64> {
         and size == rows[number].size
         and size != wanted
         and wanted == width
-      :not_finite(number) => is_first_bad_row(rows, width, number) and rows[number].size == width
+      :wrong_cell(number, feature) => is_first_bad_row(rows, width, number)
+        and feature < rows[number].size == width
+        and is_valid_row(rows[number][..feature], feature)
+        and rows[number][feature] is some(value)
+        and not value.is_finite()
     }
   }
 
   var cells = List<F64>()
   for number, row in rows {
     if row.size != width { fail BadRow.wrong_width(number, row.size, width) }
-    if row.any(cell => cell is some(value) and not value.is_finite()) {
-      fail BadRow.not_finite(number)
+    if row.find_where(cell => cell is some(value) and not value.is_finite()) is some(feature) {
+      fail BadRow.wrong_cell(number, feature)
     }
 
     for cell in row { cells.push(cell else F64.nan()) }
@@ -292,6 +379,13 @@ fn flatten(rows: [List<F64?>], width: Size) -> List<F64> {
 // Says which constraints were checked, so that it's plain if a file declares none.
 pub fn Model.summary(self) -> Text {
   "{@forest.trees.size.with_noun("tree", "trees")}; {@list(:increasing)}; {@list(:decreasing)}"
+    + @list_categorical()
+}
+
+fn Model.list_categorical(self) -> Text {
+  column = @columns.first_where(column => column is not :by_value) else return ""
+  names = @forest.features.filter(feature => feature.is_categorical).map(feature => feature.name)
+  "; categorical by {column.noun()}: {names.join(", ")}"
 }
 
 fn Model.list(self, constraint: Constraint) -> Text {

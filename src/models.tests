@@ -6,6 +6,7 @@ import ./sketches
 import ./trainer
 
 const credit: [u8] = embed "../examples/credit.txt"
+const regions: [u8] = embed "../examples/regions.txt"
 
 fn one_split(feature: Size, leaf: F64) -> Forest {
   split = Split { feature, test: :at_most(0.0, true), left: 1, right: 2 }
@@ -42,6 +43,13 @@ test "a model isn't loaded if the library scores by other trees than the ones th
   reported = model.forest
   Library.forest.answer_next(:ok(reported))
   expect Model.load(credit) fails WrongScores {}
+}
+
+test "a model isn't loaded if the library scores by other sets than the ones that it reports" {
+  model = Model.load(regions.replace("2147483650 2", "2147483650 0"))
+  reported = model.forest
+  Library.forest.answer_next(:ok(reported))
+  expect Model.load(regions) fails WrongScores {}
 }
 
 test "a wrong default direction is noticed in a model that has many unused features" {

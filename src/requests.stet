@@ -1,8 +1,11 @@
 // The server's protocol, in which a line of JSON asks for a batch and another answers it.
 import json { Json }
+import ./columns { Cell }
 import ./models { BadRow, LibraryDown, Model, Verdict }
 
-data Request is Json { model: Text, rows: List<List<F64?>> }
+data Request<T> { model: Text, rows: List<List<T?>> }
+
+Request<T: Json> is Json
 
 // This is written as {"scores":[…]} or {"error":"…"}.
 type Answer = scores(List<F64>) | error(Text)
@@ -13,43 +16,68 @@ pub fn answer(verdicts: Map<Text, Verdict>, line: [u8]) -> Text {
   json.encode(respond(verdicts, line))
 }
 
+// Floats are read several times faster than Cells, and are all that a numeric model needs.
 fn respond(verdicts: Map<Text, Verdict>, line: [u8]) -> Answer {
   // Scores are for the rows that were sent, and come from the accepted model that was named.
   claim if result is :scores(scores) {
-    json.decode_strict<Request>(line) returns request
-      and verdicts.get(request.model) is some(:accepted(model))
-      and model.has_scored(request.rows, scores)
+    if numeric_request(verdicts, line) is some(request) {
+      verdicts.get(request.model) is some(:accepted(model))
+        and model.is_numeric()
+        and model.has_scored(request.rows, scores)
+    } else {
+      json.decode_strict<Request<Cell>>(line) returns request
+        and verdicts.get(request.model) is some(:accepted(model))
+        and model.read_rows(request.rows) returns rows
+        and model.has_scored(rows, scores)
+    }
   }
 
   // Good rows for an accepted model get scores, unless the library fails.
-  claim if json.decode_strict<Request>(line) returns request
+  claim if json.decode_strict<Request<F64>>(line) returns request
       and verdicts.get(request.model) is some(:accepted(model))
+      and model.is_numeric()
       and model.takes(request.rows) {
     result is :scores(_) or Model.score failed LibraryDown(_)
   }
 
-  request = json.decode_strict<Request>(line) catch e { return :error("bad request: {e}") }
+  claim if numeric_request(verdicts, line) is none
+      and json.decode_strict<Request<Cell>>(line) returns request
+      and verdicts.get(request.model) is some(:accepted(model))
+      and model.takes_cells(request.rows) {
+    result is :scores(_) or Model.score failed LibraryDown(_)
+  }
+
+  if numeric_request(verdicts, line) is some(request)
+      and verdicts.get(request.model) is some(:accepted(model)) {
+    return score(model, request.rows)
+  }
+
+  request = json.decode_strict<Request<Cell>>(line) catch e { return :error("bad request: {e}") }
   verdict = verdicts.get(request.model) else return :error("there's no model {request.model}")
   match verdict {
     :refused(reason) => :error("{request.model} was refused: {reason}")
     :library_failed => :error("{request.model} wasn't loaded: the tree library failed")
     :accepted(model) => {
-      scores = model.score(request.rows) catch e {
-        return match e {
-          BadRow(problem) => :error(describe(problem))
-          LibraryDown(_) => :error("the tree library failed")
-        }
-      }
-
-      :scores(scores)
+      rows = model.read_rows(request.rows) catch problem { return :error(model.describe(problem)) }
+      score(model, rows)
     }
   }
 }
 
-fn describe(problem: BadRow) -> Text {
-  match problem {
-    :wrong_width(row, size, width) =>
-      "row {row} has {size.with_noun("feature", "features")}, but the model takes {width}"
-    :not_finite(row) => "row {row} has a number that isn't finite"
+// Returns none unless the line has only floats, for an accepted model with no categorical feature.
+fn numeric_request(verdicts: Map<Text, Verdict>, line: [u8]) -> Request<F64>? {
+  request = json.decode_strict<Request<F64>>(line) catch _ { return none }
+  some(:accepted(model)) = verdicts.get(request.model) else return none
+  if model.is_numeric() { request } else { none }
+}
+
+fn score(model: Model, rows: [List<F64?>]) -> Answer {
+  scores = model.score(rows) catch e {
+    return match e {
+      BadRow(problem) => :error(model.describe(problem))
+      LibraryDown(_) => :error("the tree library failed")
+    }
   }
+
+  :scores(scores)
 }
