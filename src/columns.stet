@@ -1,38 +1,161 @@
 // What a caller may send for a feature, and the number that the trees read for it.
 import json { Json }
-import ./forest { Forest }
+import ./forest { Feature, Forest, Split }
+import ./sets
 
 // A number is kept as it was written, since a float could round it to some category's.
 pub type Cell = number(json.Number) | text(Text) | bool(Bool)
 
 pub Cell is Json { tag = :untagged }
 
-// How one feature's cells are read.
-pub type Column = by_value | by_code
+// Two cells are the same category exactly when their Labels are equal.
+type Label = number(Text) | text(Text) | bool(Bool)
 
-pub fn columns_for(model: Forest) -> List<Column> {
-  model.features.map(feature => if feature.is_categorical {
-    Column.by_code
+fn Cell.label(self) -> Label {
+  match self {
+    :number(number) => :number(exact(number))
+    :text(text) => :text(text)
+    :bool(flag) => :bool(flag)
+  }
+}
+
+// One feature's labels, as the file lists them. A label's code is its position.
+pub type Labels { list: List<Label>, codes: Map<Label, Size> }
+  claim every code, label in @list { @codes.get(label) == code }
+  claim every label, code in @codes { code < @list.size and @list[code] == label }
+
+// Why a model's labels can't be used.
+pub type BadLabels =
+  | repeated_line
+  | malformed(Text)
+  | repeated_label
+  | unlabeled(feature: Size, code: Size)
+
+pub fn BadLabels.explain(self, model: Forest) -> Text {
+  match self {
+    :repeated_line => "pandas_categorical is given twice"
+    :malformed(why) => "pandas_categorical is malformed: {why}"
+    :repeated_label => "pandas_categorical has a label twice in one list"
+    :unlabeled(feature, code) => "{model.title_of(feature)} has no label for code {code}"
+  }
+}
+
+fn Labels.of(cells: [Cell]) -> Labels {
+  claim if succeeds {
+    result.list.size == cells.size
+      and every code, cell in cells { result.list[code] == cell.label() }
+  }
+
+  list = cells.map(cell => cell.label())
+  var codes = Map<Label, Size>()
+  for code, label in list {
+    if codes.has(label) { fail BadLabels.repeated_label }
+    codes[label] = code
+  }
+
+  Labels { list, codes }
+}
+
+// Returns no lists for null, or if there's no line.
+fn lists_in(lines: [Text]) -> List<Labels> {
+  if lines.size > 1 { fail BadLabels.repeated_line }
+  line = lines.first() else return []
+  lists = json.decode_strict<List<List<Cell>>?>(line) catch e { fail BadLabels.malformed("{e}") }
+  (lists else []).map(cells => Labels.of(cells))
+}
+
+// How one feature's cells are read.
+pub type Column = by_value | by_code | by_label(Labels)
+
+// Whether the lists go with the categorical features in order, or none is used as their counts
+// differ.
+spec fn is_pairing(columns: [Column], features: [Feature], lists: [Labels]) -> Bool {
+  has_labels = lists.size == features.count(feature => feature.is_categorical)
+  columns.size == features.size and every at, column in columns {
+    earlier = features[..at].count(feature => feature.is_categorical)
+    match column {
+      :by_value => not features[at].is_categorical
+      :by_code => features[at].is_categorical and not has_labels
+      :by_label(labels) => features[at].is_categorical
+        and has_labels
+        and earlier < lists.size
+        and labels.list == lists[earlier].list
+    }
+  }
+}
+
+fn pair(features: [Feature], lists: [Labels]) -> List<Column> {
+  claim is_pairing(result, features, lists)
+
+  has_labels = lists.size == features.count(feature => feature.is_categorical)
+  var columns = List<Column>(), next: Size = 0
+  for feature in features {
+    if not feature.is_categorical {
+      columns.push(:by_value)
+    } else {
+      columns.push(if has_labels { :by_label(lists[next]) } else { :by_code })
+      next += 1
+    }
+  }
+
+  columns
+}
+
+// Whether these are the columns that a model's file gives it.
+pub spec fn are_columns_of(model: Forest, columns: [Column]) -> Bool {
+  if model.is_numeric() {
+    is_pairing(columns, model.features, [])
   } else {
-    Column.by_value
-  })
+    lists_in(model.label_lines) returns lists and is_pairing(columns, model.features, lists)
+  }
+}
+
+// Returns a column for each feature. A model with no categorical feature ignores its label lines.
+pub fn columns_for(model: Forest) -> List<Column> {
+  require model.is_well_formed()
+
+  claim if succeeds { are_columns_of(model, result) }
+  claim if model.is_numeric() { succeeds }
+
+  if model.is_numeric() { return pair(model.features, []) }
+  columns = pair(model.features, lists_in(model.label_lines))
+  for tree in model.trees {
+    for node in tree.nodes {
+      :split(Split { feature, test: :in_set(set), .. }) = node else continue
+      :by_label(labels) = columns[feature] else continue
+      if sets.first_from(tree.sets[set], labels.list.size) is some(code) {
+        fail BadLabels.unlabeled(feature, code)
+      }
+    }
+  }
+
+  columns
 }
 
 // What a cell of this column has to be.
 pub table Column.noun(self) -> Str {
-  :by_value => "number"
-  :by_code  => "code"
+  :by_value    => "number"
+  :by_code     => "code"
+  :by_label(_) => "label"
 }
 
 // Returns none if the cell is wrong for this column.
 pub fn Column.read(self, cell: Cell) -> F64? {
   claim if result is some(value) { value.is_finite() }
 
+  // A label is read as its own position in this column's list, and nothing else is read at all.
+  claim if self is :by_label(labels) {
+    (result is not none) == labels.list.has(cell.label()) and every code, label in labels.list {
+      if label == cell.label() { result == F64(code) }
+    }
+  }
+
   match (self, cell) {
     (:by_value, :number(number)) => finite_value(number)
 
     // A code that a float can't hold exactly is far beyond any set, and so is what it's read as.
     (:by_code, :number(number)) if is_code(number) => finite_value(number) else F64.max_value()
+    (:by_label(labels), _) => labels.codes.get(cell.label()).map(code => F64(code))
     else => none
   }
 }

@@ -14,7 +14,9 @@ pub type Node = split(Split) | leaf(F64)
 
 // The root comes first, and a split's position is its number in the model's file.
 pub data Tree { nodes: List<Node>, sets: List<List<u32>> = [] }
-pub data Forest { features: List<Feature>, trees: List<Tree> }
+
+// `label_lines` has what follows `pandas_categorical:` on each such line of the file.
+pub data Forest { features: List<Feature>, trees: List<Tree>, label_lines: List<Text> = [] }
 
 // Whether a tree can be walked for rows of `width` features. Its splits refer to those features, to
 // its own sets and to later nodes, and its leaves are finite.
@@ -49,6 +51,8 @@ fn Forest.declares_sets_of(self, tree: Tree) -> Bool {
     @features.get(feature) is some(declared) and declared.is_categorical
   })
 }
+
+pub fn Forest.is_numeric(self) -> Bool { not @features.any(feature => feature.is_categorical) }
 
 // Whether no categorical feature has a constraint or a numeric split.
 pub spec fn Forest.keeps_categories_unordered(self) -> Bool {

@@ -20,6 +20,7 @@ impl Ensemble {
         Ok(stet::Forest {
             features: ensemble.features.iter().map(export_feature).collect(),
             trees: ensemble.trees.iter().map(export_tree).collect(),
+            label_lines: ensemble.label_lines.clone(),
         })
     }
 

@@ -1,7 +1,7 @@
 // Models that have passed the check. Only this module may call the library.
 import reopen
 import tasks
-import ./columns { Cell, Column, columns_for }
+import ./columns { BadLabels, Cell, Column, are_columns_of, columns_for }
 import ./forest { Constraint, Forest, Tree, value_from }
 import ./library { Ensemble, Library }
 import ./misuse
@@ -46,16 +46,21 @@ pub fn Model.load(file: [u8]) -> Model {
     }
   }
 
-  // A file that the library could read is only refused for a real fall or a misused categorical
-  // feature, which the reason describes.
+  claim if succeeds { are_columns_of(result.forest, result.columns) }
+
+  // A file that the library could read is only refused for a real fall, a misused categorical
+  // feature or its labels, which the reason describes. A numeric model has no labels to refuse.
   claim if fails Refusal(refusal) {
     Library.forest returned :failed(_)
       or any Library.forest(_) returned :ok(found) {
         (any violation: monotone.Violation {
           violation.is_real(found) and refusal.reason == explain(violation, found)
         })
-          or any wrong: misuse.Misuse {
+          or (any wrong: misuse.Misuse {
             wrong.is_first_in(found) and refusal.reason == wrong.explain(found)
+          })
+          or any problem: BadLabels {
+            not found.is_numeric() and refusal.reason == problem.explain(found)
           }
       }
   }
@@ -69,7 +74,7 @@ pub fn Model.load(file: [u8]) -> Model {
   ensemble = reopen.after_crash(() => open(file))
   found = despite_crashes(() => read_forest(ensemble))
   if misuse.find_in(found) is some(wrong) { fail Refusal { reason: wrong.explain(found) } }
-  columns = columns_for(found)
+  columns = columns_for(found) catch problem { fail Refusal { reason: problem.explain(found) } }
   monotone.verify(found) catch violation { fail Refusal { reason: explain(violation, found) } }
   model = Model { ensemble, forest: found, columns }
   model.try_out()
@@ -180,7 +185,7 @@ pub fn Model.describe(self, problem: BadRow) -> Text {
 pub fn Model.is_numeric(self) -> Bool {
   claim result == every feature in @forest.features { not feature.is_categorical }
 
-  not @forest.features.any(feature => feature.is_categorical)
+  @forest.is_numeric()
 }
 
 // Whether a cell is missing, or is one that its feature takes.

@@ -47,4 +47,6 @@ pub struct Tree {
 pub struct Ensemble {
     pub features: Vec<Feature>,
     pub trees: Vec<Tree>,
+    /// What follows `pandas_categorical:` on each line that begins with it.
+    pub label_lines: Vec<String>,
 }

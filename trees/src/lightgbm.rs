@@ -47,7 +47,9 @@ pub fn parse(file: &[u8]) -> Result<Ensemble, String> {
         trees.push(tree.map_err(|why| format!("tree {number}: {why}"))?);
     }
 
-    let mut ensemble = Ensemble { features, trees };
+    let labels = lines.iter().filter_map(|line| line.trim().strip_prefix("pandas_categorical:"));
+    let mut ensemble =
+        Ensemble { features, trees, label_lines: labels.map(String::from).collect() };
     read_categories(&mut ensemble, &header, &sections[1..])?;
     if !ensemble.score_bound().is_finite() {
         return Err("the leaves are so large that a score could overflow".into());
@@ -239,7 +241,7 @@ fn read_categories(
     header: &Fields,
     tree_sections: &[&[&str]],
 ) -> Result<(), String> {
-    let Ensemble { features, trees } = ensemble;
+    let Ensemble { features, trees, .. } = ensemble;
     for split in trees.iter().flat_map(|tree| &tree.splits) {
         features[split.feature].is_categorical |= matches!(split.test, Test::InSet(_));
     }
