@@ -5,6 +5,8 @@ import json, os, pathlib, select, shutil, signal, subprocess, time
 EXAMPLES = pathlib.Path(__file__).resolve().parent.parent / "examples"
 ROWS = [[30000, 0, 22], [95000, None, 40]]
 SCORES = {"credit.txt": [567.5, 661.25], "other.txt": [487.5, 661.25], "slow.txt": [30000, 50000]}
+LABELED_ROWS = [["north", 0, 10, True], ["Zürich", 2, 1, False], ["south", 0, 20, None]]
+SCORES["premium.txt"] = [103, 187, 300.5]
 signal.alarm(120)
 
 
@@ -22,7 +24,8 @@ def signal_library(kind):
     return pid
 
 
-def send(model, rows=ROWS):
+def send(model, rows=None):
+    rows = rows or (LABELED_ROWS if model == "premium.txt" else ROWS)
     print(json.dumps({"model": model, "rows": rows}), file=server.stdin, flush=True)
 
 
@@ -79,6 +82,8 @@ def expect_failure():
 credit = (EXAMPLES / "credit.txt").read_text()
 pathlib.Path("credit.txt").write_text(credit)
 pathlib.Path("slow.txt").write_text(slow_model(50_000))
+premium = (EXAMPLES / "premium.txt").read_text()
+pathlib.Path("premium.txt").write_text(premium)
 os.mkfifo("other.txt")
 command = [os.environ["PROGRAM"], "serve", *SCORES]
 server = subprocess.Popen(command, stdin=subprocess.PIPE, stdout=subprocess.PIPE, text=True)
@@ -94,6 +99,7 @@ expect_every_model()
 # What's on the disk now was never checked, so a reload mustn't pick it up.
 shutil.copy(EXAMPLES / "unfair.txt", "credit.txt")
 os.remove("other.txt")
+pathlib.Path("premium.txt").write_text(premium.replace('"north", "south"', '"south", "north"'))
 
 # The library dies between batches, with and without time for the server to notice.
 for pause in [0.2, 0] * 10:
