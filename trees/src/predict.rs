@@ -17,7 +17,11 @@ impl Ensemble {
         let mut scores = vec![0.0; row_count];
         for (rows, scores) in cells.chunks(BLOCK_ROWS * width).zip(scores.chunks_mut(BLOCK_ROWS)) {
             for tree in &self.trees {
-                tree.add_leaves(rows, width, scores);
+                if tree.sets.is_empty() {
+                    tree.add_leaves::<false>(rows, width, scores);
+                } else {
+                    tree.add_leaves::<true>(rows, width, scores);
+                }
             }
         }
         scores
@@ -36,7 +40,7 @@ impl Tree {
     ///
     /// The rows go down together, a level at a time, and numeric splits have no branch that depends
     /// on their values. That lets the processor work on several at once, with nothing to mispredict.
-    fn add_leaves(&self, rows: &[f64], width: usize, scores: &mut [f64]) {
+    fn add_leaves<const HAS_SETS: bool>(&self, rows: &[f64], width: usize, scores: &mut [f64]) {
         let mut nodes = [0; BLOCK_ROWS];
 
         // The first `count` of these are the rows that have yet to reach a leaf.
@@ -46,7 +50,7 @@ impl Tree {
             for at in 0..std::mem::take(&mut count) {
                 let row = moving[at];
                 let split = &self.splits[nodes[row]];
-                nodes[row] = self.child(split, rows[row * width + split.feature]);
+                nodes[row] = self.child::<HAS_SETS>(split, rows[row * width + split.feature]);
                 moving[count] = row;
                 count += usize::from(nodes[row] < self.splits.len());
             }
@@ -57,12 +61,13 @@ impl Tree {
         }
     }
 
-    fn child(&self, split: &Split, cell: f64) -> usize {
+    /// Trees with no sets get their own copy of this, since looking for sets would slow them down.
+    fn child<const HAS_SETS: bool>(&self, split: &Split, cell: f64) -> usize {
         let goes_left = match split.test {
             Test::AtMost { threshold, missing_goes_left } => {
                 (cell <= threshold) | (cell.is_nan() & missing_goes_left)
             }
-            Test::InSet(set) => !cell.is_nan() && has(&self.sets[set], cell as i64),
+            Test::InSet(set) => HAS_SETS && !cell.is_nan() && has(&self.sets[set], cell as i64),
         };
         split.children[usize::from(!goes_left)]
     }
