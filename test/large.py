@@ -66,7 +66,7 @@ def value(tree, row):
     return tree
 
 
-def tree_lines(number, tree):
+def tree_lines(tree):
     splits, leaves, pending = [], [], [(tree, [0], 0)]
     boundaries, words = [0], []
     while pending:
@@ -86,7 +86,7 @@ def tree_lines(number, tree):
     fields = [*zip(names, zip(*splits)), ("leaf_value", leaves), ("num_leaves", [len(leaves)])]
     if words:
         fields += [("num_cat", [len(boundaries) - 1]), ("cat_boundaries", boundaries), ("cat_threshold", words)]
-    return [f"Tree={number}"] + [field_line(*field) for field in fields]
+    return [field_line(*field) for field in fields]
 
 
 def field_line(name, values):
@@ -97,7 +97,11 @@ def run(title, command, trees, input="", labels=None):
     lines = ["tree", "version=v4", "num_class=1", "num_tree_per_iteration=1", f"max_feature_idx={WIDTH - 1}"]
     lines += [field_line("feature_names", (f"f{n}" for n in range(WIDTH)))]
     lines += [field_line("monotone_constraints", SIGNS)]
-    lines += [line for number, tree in enumerate(trees) for line in tree_lines(number, tree)]
+    written = {}  # A tree that's repeated is only written out once, which is much quicker.
+    for number, tree in enumerate(trees):
+        if id(tree) not in written:
+            written[id(tree)] = tree_lines(tree)
+        lines += [f"Tree={number}", *written[id(tree)]]
     with open("m", "w") as file:
         file.write("\n".join(lines + ["end of trees", f"pandas_categorical:{json.dumps(labels)}"]))
     start = time.monotonic()
