@@ -117,6 +117,21 @@ pub fn columns_for(model: Forest) -> List<Column> {
   claim if succeeds { are_columns_of(model, result) }
   claim if model.is_numeric() { succeeds }
 
+  // Were there a code that no label stands for, the check could find a fall that no caller can
+  // reach.
+  claim if succeeds {
+    every tree in model.trees {
+      every node in tree.nodes {
+        if node is :split(Split { feature, test: :in_set(set), .. })
+            and result[feature] is :by_label(labels) {
+          every code: Int {
+            if sets.has(tree.sets[set], code) { code < labels.list.size }
+          }
+        }
+      }
+    }
+  }
+
   if model.is_numeric() { return pair(model.features, []) }
   columns = pair(model.features, lists_in(model.label_lines))
   for tree in model.trees {

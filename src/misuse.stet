@@ -1,5 +1,5 @@
 // Categories have no order, so a categorical feature can't have a constraint or a numeric split.
-import ./forest { Forest }
+import ./forest { Forest, Node, Tree }
 
 pub table Problem | words: Str {
   constraint      | "a constraint"
@@ -8,18 +8,20 @@ pub table Problem | words: Str {
 
 pub data Misuse { feature: Size, problem: Problem }
 
-spec fn has_numeric_split(model: Forest, feature: Int) -> Bool {
-  any tree in model.trees {
-    any node in tree.nodes {
-      node is :split(split) and split.feature == feature and split.test is :at_most(_, _)
-    }
+spec fn compares(nodes: [Node], feature: Int) -> Bool {
+  any node in nodes {
+    node is :split(split) and split.feature == feature and split.test is :at_most(_, _)
   }
+}
+
+spec fn has_numeric_split(trees: [Tree], feature: Int) -> Bool {
+  any tree in trees { compares(tree.nodes, feature) }
 }
 
 spec fn is_misused(model: Forest, feature: Int) -> Bool {
   0 <= feature < model.features.size
     and model.features[feature].is_categorical
-    and (model.features[feature].constraint != :free or has_numeric_split(model, feature))
+    and (model.features[feature].constraint != :free or has_numeric_split(model.trees, feature))
 }
 
 // Whether this names the lowest feature that's misused, and its constraint if it has one.
@@ -35,15 +37,7 @@ pub fn find_in(model: Forest) -> Misuse? {
   claim (result is none) == model.keeps_categories_unordered()
   claim if result is some(found) { found.is_first_in(model) }
 
-  var is_compared = List.filled(model.features.size, false)
-  for tree in model.trees {
-    for node in tree.nodes {
-      if node is :split(split) and split.test is :at_most(_, _) {
-        is_compared[split.feature] = true
-      }
-    }
-  }
-
+  is_compared = compared_features(model)
   for feature, declared in model.features {
     if not declared.is_categorical { continue }
     if declared.constraint != :free { return Misuse { feature, problem: :constraint } }
@@ -51,6 +45,39 @@ pub fn find_in(model: Forest) -> Misuse? {
   }
 
   none
+}
+
+// Returns whether each feature has a numeric split.
+fn compared_features(model: Forest) -> List<Bool> {
+  proved require model.is_well_formed()
+
+  claim result.size == model.features.size
+  claim every feature, is_compared in result {
+    is_compared == has_numeric_split(model.trees, feature)
+  }
+
+  var is_compared = List.filled(model.features.size, false)
+  for number, tree in model.trees {
+    invariant is_compared.size == model.features.size
+    invariant every feature, found in is_compared {
+      found == has_numeric_split(model.trees[..number], feature)
+    }
+
+    for at, node in tree.nodes {
+      invariant is_compared.size == model.features.size
+      invariant every feature, found in is_compared {
+        found
+          == (has_numeric_split(model.trees[..number], feature)
+            or compares(tree.nodes[..at], feature))
+      }
+
+      if node is :split(split) and split.test is :at_most(_, _) {
+        is_compared[split.feature] = true
+      }
+    }
+  }
+
+  is_compared
 }
 
 pub fn Misuse.explain(self, model: Forest) -> Text {

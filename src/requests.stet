@@ -20,16 +20,14 @@ pub fn answer(verdicts: Map<Text, Verdict>, line: [u8]) -> Text {
 fn respond(verdicts: Map<Text, Verdict>, line: [u8]) -> Answer {
   // Scores are for the rows that were sent, and come from the accepted model that was named.
   claim if result is :scores(scores) {
-    if numeric_request(verdicts, line) is some(request) {
-      verdicts.get(request.model) is some(:accepted(model))
-        and model.is_numeric()
-        and model.has_scored(request.rows, scores)
-    } else {
-      json.decode_strict<Request<Cell>>(line) returns request
+    (json.decode_strict<Request<F64>>(line) returns floats
+        and verdicts.get(floats.model) is some(:accepted(numeric))
+        and numeric.is_numeric()
+        and numeric.has_scored(floats.rows, scores))
+      or (json.decode_strict<Request<Cell>>(line) returns request
         and verdicts.get(request.model) is some(:accepted(model))
         and model.read_rows(request.rows) returns rows
-        and model.has_scored(rows, scores)
-    }
+        and model.has_scored(rows, scores))
   }
 
   // Good rows for an accepted model get scores, unless the library fails.
