@@ -58,13 +58,7 @@ fn compared_features(model: Forest) -> List<Bool> {
 
   var is_compared = List.filled(model.features.size, false)
   for number, tree in model.trees {
-    invariant is_compared.size == model.features.size
-    invariant every feature, found in is_compared {
-      found == has_numeric_split(model.trees[..number], feature)
-    }
-
     for at, node in tree.nodes {
-      invariant is_compared.size == model.features.size
       invariant every feature, found in is_compared {
         found
           == (has_numeric_split(model.trees[..number], feature)
