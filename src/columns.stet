@@ -180,19 +180,22 @@ fn finite_value(number: json.Number) -> F64? {
   if value.is_finite() { value } else { none }
 }
 
-// Spells a number's exact value in just one way, such as 20, 0.5, 1.5e-7 or 1.5e+30.
+// Spells a number's exact value in just one way. One that's too long for that, at over 1 GiB, only
+// equals a number that's written the same.
 fn exact(number: json.Number) -> Text {
-  json.normalize(number.source) catch _ { panic("a number is JSON") }
+  json.normalize(number.source) catch _ { copy number.source }
 }
 
 // Whether a number is whole, and 0 or more.
 fn is_code(number: json.Number) -> Bool {
-  spelled = exact(number)
-  (digits, exponent) = spelled.cut('e')
-  if digits.starts_with("-") or exponent is some(power) and power.starts_with("-") { return false }
-  (_, some(fraction)) = digits.cut('.') else return true
-  power = exponent else return false
+  (digits, exponent) = number.source.cut(if number.source.has('E') { 'E' } else { 'e' })
+  last = digits.bytes.find_last_where(byte => byte is '1'..='9') else return true  // It's 0.
+  if digits.starts_with("-") { return false }
 
-  // An exponent that's too long for an Int is more than any fraction's length.
-  power.to_int() is not some(places) or places >= fraction.size
+  // The exponent has to move the point past the last digit that isn't 0. If it's too large for an
+  // Int, its sign decides.
+  point = digits.find_or_end('.')
+  needed = if last > point { last - point } else { last + 1 - point }
+  power = exponent else "0"
+  if power.to_int() is some(places) { places >= needed } else { not power.starts_with("-") }
 }
