@@ -5,7 +5,7 @@
   The scorer counts it as a wrong number, so it gets `not a number`, as `"NaN"` and `"Infinity"` do.
 - **Must a number match its label to the last digit?** Numbers are compared by their exact decimal
   values, since two long ids can round to the same float. So 0.10000000000000001 isn't the label 0.1,
-  and 1.0000000000000000001 isn't a code.
+  and 1.0000000000000000001 isn't a code. A label of over 1 GiB of digits has to be sent as written.
 
 ## Rules that must always hold
 1. A model that breaks a declared constraint is never used for a prediction. Raising an increasing

@@ -29,36 +29,83 @@ library scores a model wrongly as it's loaded.
 ## Models
 A model is a text file from LightGBM's `save_model`, in version v3 or v4, and its
 `monotone_constraints` are the ones that are checked. The score is the raw sum of the leaves, with no
-sigmoid or other transform. Categorical splits, `zero_as_missing`, linear leaves, random forests and
-models with several outputs are refused.
+sigmoid or other transform. `zero_as_missing`, linear leaves, random forests and models with several
+outputs are refused.
 
 On one core, 1,000 trees of 255 leaves are checked in 0.3 s, and score 20,000 to 30,000 rows a second.
 At worst, a tree's check takes time in proportion to the square of its leaves. A contrived tree of
 131,072 leaves took 40 s.
+
+## Categories
+A feature is categorical if a categorical split uses it, or its `feature_infos` entry is integers
+joined by colons. It can't have a constraint or a numeric split. The verdict lists these features,
+and says how to send them:
+
+    $ out/scorer check examples/premium.txt examples/regions.txt
+    examples/premium.txt: accepted: 2 trees; increasing: claims; nothing decreasing; categorical by label: region, group, garage
+    examples/regions.txt: accepted: 2 trees; increasing: income; nothing decreasing; categorical by code: region
+
+- **By label,** send a category as it was named in training, as in `["north",0,20,true]`. Case
+  matters, 20 equals 20.0 but not "20", and codes aren't taken. Numbers are compared exactly.
+- **By code,** send a whole number, 0 or more. One that a split's set lacks goes right, as `null` does.
+
+A wrong cell fails its batch, as in `row 0, feature 0 (region): not a label`.
+
+A model is served by label if its `pandas_categorical:` line has exactly one list for each categorical
+feature. The lists go with those features in order, and a label's code is its position.
+
+**That pairing has limits, since the line names no features.** The trainer writes a list for each
+pandas `category` column, and those needn't be the model's categorical features:
+- A column of plain integers that was named in `categorical_feature` has no list.
+- A `category` column has a list even if it was trained as a number, as an ordered one is by default,
+  or if it never varied and its `feature_infos` entry is `none`. The scorer takes such a feature as
+  numeric, so callers have to send its code.
+- If the counts then differ, every categorical feature is served by code.
+- If both happen and the counts agree by chance, **labels are paired with the wrong features.** That's
+  only noticed if a set holds a code beyond the list that it was given. The same goes for lists that
+  were reordered or edited. The constraints still hold, but a row is scored as another category. So
+  compare the verdict's features with the training columns before you rely on labels.
+
+1,000 trees of 255 leaves, nearly all of whose splits are on a feature of 2,000 categories, are checked
+in 2 s, and score about 7,000 rows a second. The check's time and memory grow with the highest code in
+a set. A batch takes about 20 times its own size in memory, against 10 for a numeric model.
 
 ## How sure it is
 The proofs begin with the trees that the library reports for a file, and with a request once it has
 been decoded. They end before the answer is written. Nothing is proved about the Rust.
 
 **Proved of those trees:**
-- They pass the check of the constraints exactly when each tree is monotone, and that check ends.
+- A categorical feature that has a constraint or a numeric split is always found, and the lowest one
+  is named. If there's none, they pass the check of the constraints exactly when each tree is
+  monotone, and that check ends.
 - In an accepted model, no row scores less when one declared feature moves in its declared direction.
-  That holds for all finite values, whichever other features are missing, and despite rounding.
-- A refusal for a broken constraint is real. There are two rows that differ only in the named feature,
+  That holds for all finite values and all categories, whichever other features are missing, and
+  despite rounding.
+- A refusal for a fall is real. There are two rows that differ only in the named feature,
   part at the named split of the named tree, and reach the two outputs that it gives. Moving that
-  feature in its declared direction lowers the output. Putting that into words is only tested.
+  feature in its declared direction lowers the output. Putting that into words is only tested. In
+  the proof, a category is any number or missing. That codes and `null` alone can show the fall is
+  only tested.
 - Every split of an accepted model is on a feature within its declared width. That rests on the
   run-time check below.
+
+**Proved of labels,** once the line and the cells have been decoded:
+- The lists go with the categorical features in order if their counts agree, and otherwise none is
+  used. By label, each code in a split's set has a label.
+- A cell is read as its own position in its own feature's list, and one that isn't in that list fails
+  its batch.
+- A model with no categorical feature is never refused for its labels.
 
 **Proved of serving:**
 - Only an accepted model is asked for scores, and the library is asked about the very ensemble whose
   trees were checked. After a crash, the library rebuilds that ensemble from the same bytes, and it
   isn't checked or tried again.
-- A batch's rows are refused exactly when one has the wrong width or a number that isn't finite.
-  Otherwise an accepted model gives a score for each row, unless scoring ends in "the tree library
-  failed". That only happens if every try at the batch was stopped, or the library gave an answer
-  with no scores. What stops a try isn't proved. A crash or a failed check does, and so does reaching
-  the scorer's own memory limit.
+- A batch's rows are refused exactly when one has the wrong width or a cell that its feature doesn't
+  take. The first bad row is blamed, for its width or else its lowest bad feature. Otherwise an
+  accepted model gives a score for each row, unless scoring ends in "the tree library failed". That
+  only happens if every try at the batch was stopped, or the library gave an answer with no scores.
+  What stops a try isn't proved. A crash or a failed check does, and so does reaching the scorer's own
+  memory limit.
 
 **Proved on one assumption,** that the library's `predict` gives each row that it's handed the sum of
 the leaves that it reaches in the reported trees (`scored_by` in src/library.stet):
@@ -70,8 +117,9 @@ The assumption is tested, and is tried on each model as it loads. It isn't check
 row, since that made serving nearly four times as slow.
 
 **Checked at run time:**
-- On every answer from the library: each split's feature is within the declared width, each leaf is
-  finite, and a batch gets one finite score for each row.
+- On every answer from the library: each split's feature is within the declared width, each
+  categorical split has a set and a categorical feature, each leaf is finite, and a batch gets one
+  finite score for each row.
 - As each model loads: the library's scores for 32 trial rows equal those of a walk of the checked
   trees. That walk is proved.
 
@@ -79,10 +127,13 @@ row, since that made serving nearly four times as slow.
 - That the library reads a file rightly, overlooks none of its constraints, and refuses a malformed or
   unsupported one. Damage that leaves a valid model, such as a changed digit, isn't noticed.
 - That it scores by the trees that it read. Scores are compared with a plain walk, in batches and row
-  by row, with missing features, and with values on and beside the thresholds.
-- That the models survive a crash of the library, even if their files have since changed, and that
-  the server goes on after a batch or a file on which every try crashes. NOTES.md has the one moment
-  of start-up at which a crash ends the program.
+  by row, with missing features, with values on and beside the thresholds, and with codes in and
+  outside the sets.
+- Which features the file makes categorical, which cells are numbers or codes, and which spellings
+  are the same label. That a line of labels is refused when it's malformed, and only then.
+- That the models and their labels survive a crash of the library, even if their files have since
+  changed, and that the server goes on after a batch or a file on which every try crashes. NOTES.md
+  has the one moment of start-up at which a crash ends the program.
 - Keeping each model under its own file's name, reading requests, and writing verdicts and answers.
 
 Some test models imitate the trainer's files, with its numbering, fields and odd thresholds. But all
