@@ -4,7 +4,6 @@
 // the lower leaf. Those rows part at a split on the feature. So at each such split, the check
 // compares the leaves on one side with those on the other that the same row could move to.
 // Comparing every leaf with every other would refuse trees that are monotone.
-import hint
 import ./forest {
   Feature, Forest, Split, Tree, differs_only_in, improves, is_well_formed, value_from,
 }
@@ -305,7 +304,6 @@ fn visit_by_set(
   edit region: List<Values>,
   visit: fn(Size, edit List<Values>) fails Violation,
 ) {
-  hint.no_inline()  // It would slow down the check of numeric splits.
   left = region[split.feature].codes.part(set, :left)
   codes = replace(edit region[split.feature].codes, left)
   if not region[split.feature].codes.is_empty() { visit(split.left, edit region) }
