@@ -1,15 +1,16 @@
 # Notes
 
 ## Open questions about the spec
-- **What should a numeric feature say to `1e999`?** It's a number in JSON, but too large for a float.
-  The scorer counts it as a wrong number, so it gets `not a number`, as `"NaN"` and `"Infinity"` do.
-- **Must a number match its label to the last digit?** Numbers are compared by their exact decimal
-  values, since two long ids can round to the same float. So 0.10000000000000001 isn't the label 0.1,
-  and 1.0000000000000000001 isn't a code. A label of over 1 GiB of digits has to be sent as written.
+- **Should a constraint cover a zero that a split takes as missing?** The scorer says yes, since a
+  caller who raises a feature from 0 to 1 is promised that the score won't fall (rule 1). So a model
+  is refused if a declared feature can lower a tree's output by moving to or from zero. The trainer
+  doesn't prevent that, so some `zero_as_missing` models will still have to be retrained. Exempting
+  zero, as `null` is exempt, would let them in, but their scores could then fall.
 
 ## Rules that must always hold
 1. A model that breaks a declared constraint is never used for a prediction. Raising an increasing
    feature never lowers a score, and nor does lowering a decreasing one, whatever the categories.
+   That includes moving it to or from zero, even where a split takes zero as missing.
 2. A refusal for a fall names a tree, a split and a feature that really break a constraint. One value
    of each categorical feature, perhaps missing, takes both rows to the leaves that it gives.
 3. A batch gives the same scores as scoring each row alone.
@@ -23,6 +24,8 @@
    crash. An unknown label is never scored.
 8. A model with no categorical feature isn't affected by its sets, its `feature_infos` or its
    `pandas_categorical:` line, and isn't slowed by the support for them.
+9. At a split that takes zero as missing, zero goes the same way as `null`, alone or in a batch.
+10. A model with no such split isn't affected or slowed by the support for them.
 
 ## Other rules
 - Models are in LightGBM's text format.
@@ -32,8 +35,10 @@
 - There's no limit on the library's time, or on a request's size.
 - A served row's score isn't checked again against the trees.
 - Trees, splits, features and rows are numbered from 0. A refusal names the first fall that's found.
-- A value that equals a split's threshold goes left.
-- A missing value is neither higher nor lower than a number, so no constraint compares the two.
+- A value that equals a split's threshold goes left, unless it's a zero that the split takes as missing.
+- `null` is neither higher nor lower than a number, so no constraint compares the two.
+- 1e999 is too large for a float, so for a numeric feature it's `not a number`, as `"NaN"` and
+  `"Infinity"` are.
 - A model that declares no constraints is accepted, and its verdict says that it has none.
 - A file is refused if it's malformed, has a header field that the scorer doesn't know, has a
   constraint in its training parameters that its header lacks, or has leaves so large that a score
@@ -53,6 +58,14 @@
   tried 5 times in all. Then that batch gets an error, or that model isn't loaded, and the program
   goes on.
 
+### Zero as missing
+- A split whose `decision_type` is 4 or 6 is numeric, and takes zero as missing. Zero and `null` go
+  right for 4 and left for 6, whatever the threshold. A `decision_type` above 11 is refused.
+- Zero is any value from -1.0000000180025095e-35 to 1.0000000180025095e-35, both included.
+- That belongs to the split. At any other, even on the same feature, 0 is an ordinary number or a code.
+- A refusal gives the threshold if both rows go the way that the threshold sends them. If one is a
+  zero that goes the other way, it says `raising it` or `lowering it`, `to zero` or `from zero`.
+
 ### Categories
 - A split whose `decision_type` is 1, 3, 5, 7, 9 or 11 is categorical. Its threshold is the number of
   one of its tree's sets. Codes in that set go left, and other codes and missing values go right.
@@ -71,5 +84,7 @@
   By label, it's refused if a split's set holds a code that has no label.
 - By label, a cell is null or one of its feature's labels. Case matters, and 20 equals 20.0 but not
   "20". By code, it's null or a whole number, 0 or more, however large.
+- A number matches a label only by its exact decimal value. So 0.10000000000000001 isn't the label
+  0.1, and 1.0000000000000000001 isn't a code. A label of over 1 GiB of digits has to be sent as written.
 - The first bad row is reported: its wrong width, or else its lowest bad feature. A cell that's a list
   or an object makes the whole line a bad request.
