@@ -5,8 +5,15 @@ pub type Constraint = increasing | decreasing | free
 pub data Feature { name: Text, constraint: Constraint, is_categorical: Bool = false }
 
 // Says which values a split sends left: those up to a threshold, or the codes in one of its tree's
-// sets.
-pub type Test = at_most(threshold: F64, missing_goes_left: Bool) | in_set(Size)
+// sets. If `zero_is_missing`, zero goes the way that a missing value does, whatever the threshold.
+pub type Test =
+  | at_most(threshold: F64, missing_goes_left: Bool, zero_is_missing: Bool)
+  | in_set(Size)
+
+// The trainer counts a value as zero if it's no further from 0 than this.
+pub const zero_limit = 1.0000000180025095e-35
+
+pub fn is_zero(cell: F64) -> Bool { -zero_limit <= cell <= zero_limit }
 
 // `left` and `right` are nodes of the same tree.
 pub data Split { feature: Size, test: Test, left: Size, right: Size }
@@ -35,7 +42,7 @@ pub fn is_well_formed(tree: Tree, width: Size) -> Bool {
 
 pub fn Tree.can_apply(self, test: Test) -> Bool {
   match test {
-    :at_most(threshold, _) => not threshold.is_nan()
+    :at_most(threshold, _, _) => not threshold.is_nan()
     :in_set(set) => set < @sets.size
   }
 }
@@ -83,10 +90,9 @@ pub spec fn is_row(row: [F64], width: Int) -> Bool {
 
 pub spec fn goes_left(tree: Tree, split: Split, cell: F64) -> Bool {
   match split.test {
-    :at_most(threshold, missing_goes_left) => if cell.is_nan() {
-      missing_goes_left
-    } else {
-      cell <= threshold
+    :at_most(threshold, missing_goes_left, zero_is_missing) => {
+      is_missing = cell.is_nan() or (zero_is_missing and is_zero(cell))
+      if is_missing { missing_goes_left } else { cell <= threshold }
     }
     :in_set(set) => set < tree.sets.size and sets.has_cell(tree.sets[set], cell)
   }

@@ -54,8 +54,8 @@ fn export_tree(tree: &trees::Tree) -> stet::Tree {
 
 fn export_test(test: trees::Test) -> stet::Test {
     match test {
-        trees::Test::AtMost { threshold, missing_goes_left } => {
-            stet::Test::AtMost { threshold, missing_goes_left }
+        trees::Test::AtMost { threshold, missing_goes_left, zero_is_missing } => {
+            stet::Test::AtMost { threshold, missing_goes_left, zero_is_missing }
         }
         trees::Test::InSet(set) => stet::Test::InSet(set),
     }

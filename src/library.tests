@@ -39,8 +39,8 @@ test "a model's features and trees are read" {
   ]
   expect found.trees.size == 2
   expect found.trees[0].nodes == [
-    :split(Split { feature: 0, test: :at_most(40000.0, true), left: 2, right: 1 }),
-    :split(Split { feature: 1, test: :at_most(15000.0, false), left: 3, right: 4 }),
+    :split(Split { feature: 0, test: :at_most(40000.0, true, false), left: 2, right: 1 }),
+    :split(Split { feature: 1, test: :at_most(15000.0, false, false), left: 3, right: 4 }),
     :leaf(580.0),
     :leaf(720.0),
     :leaf(640.0),
@@ -52,7 +52,7 @@ test "a model's features and trees are read" {
 fn nodes_of(tree: trainer.Tree) -> List<Node> {
   splits = tree.splits.map(split => Node.split(Split {
     feature: split.feature,
-    test: :at_most(trainer.number(split.threshold), split.sends_left(none)),
+    test: :at_most(trainer.number(split.threshold), split.sends_left(none), false),
     left: position_of(split.left, tree),
     right: position_of(split.right, tree),
   }))
@@ -77,7 +77,8 @@ test "a trainer's file is read exactly, and its splits keep their numbers" (seed
 test "a split that was trained with no missing values defaults to the way that 0 goes" {
   (threshold, goes_left) = each(("25.5", true), ("0", true), ("-1", false))
   root = forest_in(credit.replace("25.5", threshold)).trees[1].nodes[0]
-  expect root is :split(split) and split.test == :at_most(trainer.number(threshold), goes_left)
+  expect root is :split(split)
+    and split.test == :at_most(trainer.number(threshold), goes_left, false)
 }
 
 test "a split outside the declared width is refused" {
@@ -149,7 +150,8 @@ test "kinds of model that would be scored wrongly are refused" {
   expect complaint("label_index=0", "average_output") == "average_output isn't supported"
   expect complaint("v4", "v2") == "only versions v3 and v4 are supported"
   expect complaint("is_linear=0", "is_linear=1") == "tree 0: linear leaves aren't supported"
-  expect complaint("=10 8", "=6 8") == "tree 0: split 0: zero_as_missing isn't supported"
+  kind = each(12, 13, 14, 20, 255)
+  expect complaint("=10 8", "={kind} 8") == "tree 0: split 0: decision_type can't be {kind}"
 }
 
 test "a damaged file is read or refused, and panics nothing" (position: u16, new_byte: u8?) {
@@ -167,6 +169,35 @@ test "a value on the threshold goes left, and a missing one goes the default way
   expect ensemble.scores([]) == []
 }
 
+test "only types 4 and 6 take zero as missing, and only within the trainer's range" {
+  kind = each(u8(0), 2, 4, 6, 8, 10)
+  threshold = each("-5", "-1.0000000180025095e-35", "0", "1.0000000180025095e-35", "5", "inf")
+  split = trainer.Split { feature: 0, threshold, decision_type: kind, left: -1, right: -2 }
+  tree = trainer.Tree { splits: [split], leaves: [1.0, 2.0] }
+  ensemble = opened(trainer.Model { constraints: [0], trees: [tree] }.file())
+  for (size, is_zero) in [
+    (0.0, true),
+    (5e-324, true),
+    (1.0000000180025095e-35, true),
+    (1.0000000180025096e-35, false),
+    (5.0, false),
+  ] {
+    for cell in [size, -size] {
+      goes_left = if is_zero and kind is 4 | 6 {
+        kind == 6
+      } else {
+        cell <= trainer.number(threshold)
+      }
+
+      expect ensemble.predict([cell], 1) == :ok([if goes_left { 1.0 } else { 2.0 }])
+    }
+  }
+
+  if kind is 4 | 6 {
+    expect ensemble.predict([F64.nan()], 1) == ensemble.predict([0.0], 1)
+  }
+}
+
 // The claims on served scores would say nothing if the real library couldn't meet their condition.
 fn Ensemble.scores_as_assumed(self, found: Forest, cells: [F64]) -> List<F64> {
   tested claim scored_by(self, found)
@@ -181,6 +212,7 @@ test "a batch scores as each row does alone, and as a plain walk of the trees do
   // That's over two of the library's blocks.
   for _ in 0..5 { rows.append(sketches.all_rows(categorical)) }
   for _ in 0..rng.below(8) { trees.push(sketches.random_tree(edit rng, 5, categorical)) }
+  if each(false, true) { trees = trees.map(tree => tree.with_zero_splits(edit rng)) }
   rng.shuffle(edit rows)
   rows.truncate(rng.below(rows.size + 1))
 

@@ -10,7 +10,7 @@ pub data Misuse { feature: Size, problem: Problem }
 
 spec fn compares(nodes: [Node], feature: Int) -> Bool {
   any node in nodes {
-    node is :split(split) and split.feature == feature and split.test is :at_most(_, _)
+    node is :split(split) and split.feature == feature and split.test is :at_most(_, _, _)
   }
 }
 
@@ -65,7 +65,7 @@ fn compared_features(model: Forest) -> List<Bool> {
             or compares(tree.nodes[..at], feature))
       }
 
-      if node is :split(split) and split.test is :at_most(_, _) {
+      if node is :split(split) and split.test is :at_most(_, _, _) {
         is_compared[split.feature] = true
       }
     }

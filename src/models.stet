@@ -73,6 +73,14 @@ pub fn Model.load(file: [u8]) -> Model {
   // path instead, it could find a model there that was never checked.
   ensemble = reopen.after_crash(() => open(file))
   found = despite_crashes(() => read_forest(ensemble))
+
+  // The check of the constraints doesn't follow these splits yet.
+  if found.trees.any(
+    tree => tree.nodes.any(node => node is :split(split) and split.test is :at_most(_, _, true))
+  ) {
+    fail Refusal { reason: "zero_as_missing isn't supported" }
+  }
+
   if misuse.find_in(found) is some(wrong) { fail Refusal { reason: wrong.explain(found) } }
   columns = columns_for(found) catch problem { fail Refusal { reason: problem.explain(found) } }
   monotone.verify(found) catch violation { fail Refusal { reason: explain(violation, found) } }
@@ -111,8 +119,10 @@ fn walk(tree: Tree, row: [F64?]) -> F64 {
       :split(split) => {
         cell = row[split.feature]
         goes_left = match split.test {
-          :at_most(threshold, missing_goes_left) =>
-            cell.map(value => value <= threshold) else missing_goes_left
+          :at_most(threshold, missing_goes_left, zero_is_missing) => match cell {
+            some(value) if not (zero_is_missing and forest.is_zero(value)) => value <= threshold
+            else => missing_goes_left
+          }
           :in_set(set) => cell?.to_int() is some(code) and sets.contains(tree.sets[set], code)
         }
 
@@ -157,7 +167,7 @@ fn read_forest(ensemble: Ensemble) -> Forest {
 fn explain(violation: monotone.Violation, found: Forest) -> Text {
   monotone.Violation { tree, split, feature, before, after } = violation
   :split(node) = found.trees[tree].nodes[split] else panic("a violation is at a split")
-  :at_most(threshold, _) = node.test else panic("a violation is at a numeric split")
+  :at_most(threshold, _, _) = node.test else panic("a violation is at a numeric split")
   change = if found.features[feature].constraint == :increasing {
     "raising it above {threshold}"
   } else {
@@ -308,7 +318,7 @@ pub proof fn missing_goes_the_default_way(model: Model, number: Size, at: Size, 
   claim {
     tree = model.forest.trees[number]
     if tree.nodes[at] is :split(split) and row[split.feature] is none {
-      next = if split.test is :at_most(_, true) { split.left } else { split.right }
+      next = if split.test is :at_most(_, true, _) { split.left } else { split.right }
       identical(value_from(tree, at, cells_of(row)), value_from(tree, next, cells_of(row)))
     }
   }

@@ -9,7 +9,7 @@ const credit: [u8] = embed "../examples/credit.txt"
 const regions: [u8] = embed "../examples/regions.txt"
 
 fn one_split(feature: Size, leaf: F64) -> Forest {
-  split = Split { feature, test: :at_most(0.0, true), left: 1, right: 2 }
+  split = Split { feature, test: :at_most(0.0, true, false), left: 1, right: 2 }
   Forest {
     features: [Feature { name: "a", constraint: :free }],
     trees: [Tree { nodes: [:split(split), :leaf(0.0), :leaf(leaf)] }],

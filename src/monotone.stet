@@ -94,7 +94,7 @@ fn child(split: Split, side: Side) -> Size {
 }
 
 spec fn is_number_on(side: Side, split: Split, cell: F64) -> Bool {
-  split.test is :at_most(threshold, _)
+  split.test is :at_most(threshold, _, _)
     and if side == :left { cell <= threshold } else { cell > threshold }
 }
 
@@ -286,7 +286,7 @@ inline fn Walk.visit_children(
   visit: fn(Size, edit List<Values>) fails Violation,
 ) {
   match split.test {
-    :at_most(threshold, missing_goes_left) => {
+    :at_most(threshold, missing_goes_left, _) => {
       range = region[split.feature].range
       region[split.feature].range = range.part(threshold, missing_goes_left, :left)
       if not region[split.feature].range.is_empty() { visit(split.left, edit region) }
@@ -358,7 +358,7 @@ fn Walk.verify_split(
   edit region: List<Values>,
 ) {
   proved require @fits(at, region) and identical(@tree.nodes[at], :split(split))
-  proved require split.test is :at_most(_, _)
+  proved require split.test is :at_most(_, _, _)
 
   claim if succeeds { identical(region, old region) }
   claim if succeeds {
@@ -386,7 +386,7 @@ fn Walk.verify_split(
     }
   }
 
-  :at_most(threshold, missing_goes_left) = split.test else panic("a declared feature is numeric")
+  :at_most(threshold, missing_goes_left, _) = split.test else panic("a declared feature is numeric")
   range = region[split.feature].range
 
   // A missing value is neither higher nor lower than another, so it takes no part in a crossing.

@@ -32,7 +32,11 @@ fn random_row(model: Forest, edit rng: random.Rng) -> List<F64?> {
     :split(split) = tree.nodes[rng.below(tree.nodes.size)] else continue
     is_on = rng.chance(0.5)
     value = match split.test {
-      :at_most(threshold, _) => if is_on { threshold } else { threshold.nextafter(F64.infinity()) }
+      :at_most(threshold, _, _) => if is_on {
+        threshold
+      } else {
+        threshold.nextafter(F64.infinity())
+      }
       :in_set(set) => F64(random_code(tree.sets[set], edit rng) + if is_on { 0 } else { 1 })
     }
 

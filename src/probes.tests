@@ -1,7 +1,7 @@
 import ./forest { Feature, Split, Tree }
 
 fn one_split_on(feature: Size) -> Tree {
-  split = Split { feature, test: :at_most(1.5, true), left: 1, right: 2 }
+  split = Split { feature, test: :at_most(1.5, true, false), left: 1, right: 2 }
   Tree { nodes: [:split(split), :leaf(0.0), :leaf(1.0)] }
 }
 

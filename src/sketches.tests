@@ -19,14 +19,18 @@ pub data Test {
   feature: Size,
   threshold: F64 = 0.0,
   missing_goes_left: Bool = false,
+  zero_is_missing: Bool = false,
   set: List<Int>? = none,
 }
 
 pub type Sketch = leaf(F64) | fork(Test, Sketch, Sketch)
 
+pub fn is_zero(cell: F64) -> Bool { cell.abs() <= 1.0000000180025095e-35 }
+
 pub fn Test.sends_left(self, row: [F64?]) -> Bool {
   if @set is some(set) { return set.any(code => row[@feature] == F64(code)) }
-  if row[@feature] is some(cell) { cell <= @threshold } else { @missing_goes_left }
+  cell = row[@feature] else return @missing_goes_left
+  if @zero_is_missing and is_zero(cell) { @missing_goes_left } else { cell <= @threshold }
 }
 
 pub fn Sketch.value(self, row: [F64?]) -> F64 {
@@ -61,6 +65,14 @@ pub fn random_tree(edit rng: random.Rng, depth: Int, categorical: [Int] = []) ->
 
   left = random_tree(edit rng, depth - 1, categorical)
   :fork(test, left, random_tree(edit rng, depth - 1, categorical))
+}
+
+// Gives about half of a tree's splits the type that takes zero as missing.
+pub fn Sketch.with_zero_splits(self, edit rng: random.Rng) -> Sketch {
+  :fork(test, left, right) = self else return self
+  changed = Test { ..test, zero_is_missing: rng.chance(0.5) }
+  new_left = left.with_zero_splits(edit rng)
+  :fork(changed, new_left, right.with_zero_splits(edit rng))
 }
 
 // Every row whose features are each missing, or at one of the levels or codes.
@@ -130,7 +142,9 @@ pub fn model_file(constraints: [Int], trees: [Sketch]) -> Text {
 }
 
 fn decision_type(test: Test) -> Int {
-  (if test.missing_goes_left { 10 } else { 8 }) + if test.set is none { 0 } else { 1 }
+  (if test.zero_is_missing { 4 } else { 8 })
+    + (if test.missing_goes_left { 2 } else { 0 })
+    + if test.set is none { 0 } else { 1 }
 }
 
 // Writes a tree's thresholds and sets.

@@ -23,6 +23,8 @@ pub enum Test {
     AtMost {
         threshold: f64,
         missing_goes_left: bool,
+        /// Whether zero goes the way that a missing value does, whatever the threshold.
+        zero_is_missing: bool,
     },
     /// The codes in the tree's set of this number. A missing value goes right.
     InSet(usize),
@@ -42,6 +44,8 @@ pub struct Tree {
     pub leaves: Vec<f64>,
     /// A set holds the code c if bit c % 32 of its word c / 32 is 1.
     pub sets: Vec<Vec<u32>>,
+    /// Whether any of its splits takes zero as missing.
+    has_zero_splits: bool,
 }
 
 pub struct Ensemble {

@@ -213,18 +213,21 @@ fn parse_tree(lines: &[&str], width: usize) -> Result<Tree, String> {
     if let Some(at) = leaves.iter().position(|value| !value.is_finite()) {
         return Err(format!("leaf {at}: its value isn't finite"));
     }
-    Ok(Tree { splits, leaves, sets: Vec::new() })
+    let has_zero_splits =
+        splits.iter().any(|split| matches!(split.test, Test::AtMost { zero_is_missing: true, .. }));
+    Ok(Tree { splits, leaves, sets: Vec::new(), has_zero_splits })
 }
 
 /// In a decision type, bit 0 marks a categorical split and bit 1 is `default_left`. The next two
 /// bits say what counted as missing in training: nothing (0), zero (1) or NaN (2).
 fn parse_test(decision_type: u8, threshold: f64) -> Result<Test, String> {
-    let at_most = |missing_goes_left| Ok(Test::AtMost { threshold, missing_goes_left });
+    let zero_is_missing = matches!(decision_type, 4 | 6);
+    let at_most =
+        |missing_goes_left| Ok(Test::AtMost { threshold, missing_goes_left, zero_is_missing });
     match decision_type {
-        8 => at_most(false),
-        10 => at_most(true),
+        4 | 8 => at_most(false),
+        6 | 10 => at_most(true),
         0 | 2 => at_most(0.0 <= threshold), // LightGBM scores a missing value as 0 at such a split.
-        4 | 6 => Err("zero_as_missing isn't supported".into()),
         1 | 3 | 5 | 7 | 9 | 11 => {
             let set = threshold as u32;
             let test = (f64::from(set) == threshold).then_some(Test::InSet(set as usize));

@@ -5,6 +5,9 @@ use crate::{Ensemble, Split, Test, Tree};
 /// Rows go through each tree in blocks of this many, so that the tree stays in the cache.
 const BLOCK_ROWS: usize = 256;
 
+/// LightGBM counts a value as zero if it's no further from 0 than this.
+const ZERO_LIMIT: f64 = 1.0000000180025095e-35;
+
 impl Ensemble {
     /// Scores the rows that lie end to end in `cells`, where NaN is a missing value.
     ///
@@ -17,10 +20,11 @@ impl Ensemble {
         let mut scores = vec![0.0; row_count];
         for (rows, scores) in cells.chunks(BLOCK_ROWS * width).zip(scores.chunks_mut(BLOCK_ROWS)) {
             for tree in &self.trees {
-                if tree.sets.is_empty() {
-                    tree.add_leaves::<false>(rows, width, scores);
-                } else {
-                    tree.add_leaves::<true>(rows, width, scores);
+                match (!tree.sets.is_empty(), tree.has_zero_splits) {
+                    (false, false) => tree.add_leaves::<false, false>(rows, width, scores),
+                    (false, true) => tree.add_leaves::<false, true>(rows, width, scores),
+                    (true, false) => tree.add_leaves::<true, false>(rows, width, scores),
+                    (true, true) => tree.add_leaves::<true, true>(rows, width, scores),
                 }
             }
         }
@@ -40,7 +44,12 @@ impl Tree {
     ///
     /// The rows go down together, a level at a time, and numeric splits have no branch that depends
     /// on their values. That lets the processor work on several at once, with nothing to mispredict.
-    fn add_leaves<const HAS_SETS: bool>(&self, rows: &[f64], width: usize, scores: &mut [f64]) {
+    fn add_leaves<const SETS: bool, const ZEROS: bool>(
+        &self,
+        rows: &[f64],
+        width: usize,
+        scores: &mut [f64],
+    ) {
         let mut nodes = [0; BLOCK_ROWS];
 
         // The first `count` of these are the rows that have yet to reach a leaf.
@@ -50,7 +59,7 @@ impl Tree {
             for at in 0..std::mem::take(&mut count) {
                 let row = moving[at];
                 let split = &self.splits[nodes[row]];
-                nodes[row] = self.child::<HAS_SETS>(split, rows[row * width + split.feature]);
+                nodes[row] = self.child::<SETS, ZEROS>(split, rows[row * width + split.feature]);
                 moving[count] = row;
                 count += usize::from(nodes[row] < self.splits.len());
             }
@@ -61,13 +70,16 @@ impl Tree {
         }
     }
 
-    /// Trees with no sets get their own copy of this, since looking for sets would slow them down.
-    fn child<const HAS_SETS: bool>(&self, split: &Split, cell: f64) -> usize {
+    /// Trees with no sets, or no splits that take zero as missing, get their own copies of this,
+    /// since looking for those would slow them down.
+    fn child<const SETS: bool, const ZEROS: bool>(&self, split: &Split, cell: f64) -> usize {
         let goes_left = match split.test {
-            Test::AtMost { threshold, missing_goes_left } => {
-                (cell <= threshold) | (cell.is_nan() & missing_goes_left)
+            Test::AtMost { threshold, missing_goes_left, zero_is_missing } => {
+                let is_missing_zero = ZEROS & zero_is_missing & (cell.abs() <= ZERO_LIMIT);
+                ((cell <= threshold) & !is_missing_zero)
+                    | ((cell.is_nan() | is_missing_zero) & missing_goes_left)
             }
-            Test::InSet(set) => HAS_SETS && !cell.is_nan() && has(&self.sets[set], cell as i64),
+            Test::InSet(set) => SETS && !cell.is_nan() && has(&self.sets[set], cell as i64),
         };
         split.children[usize::from(!goes_left)]
     }
