@@ -73,14 +73,6 @@ pub fn Model.load(file: [u8]) -> Model {
   // path instead, it could find a model there that was never checked.
   ensemble = reopen.after_crash(() => open(file))
   found = despite_crashes(() => read_forest(ensemble))
-
-  // The check of the constraints doesn't follow these splits yet.
-  if found.trees.any(
-    tree => tree.nodes.any(node => node is :split(split) and split.test is :at_most(_, _, true))
-  ) {
-    fail Refusal { reason: "zero_as_missing isn't supported" }
-  }
-
   if misuse.find_in(found) is some(wrong) { fail Refusal { reason: wrong.explain(found) } }
   columns = columns_for(found) catch problem { fail Refusal { reason: problem.explain(found) } }
   monotone.verify(found) catch violation { fail Refusal { reason: explain(violation, found) } }
@@ -165,17 +157,19 @@ fn read_forest(ensemble: Ensemble) -> Forest {
 }
 
 fn explain(violation: monotone.Violation, found: Forest) -> Text {
-  monotone.Violation { tree, split, feature, before, after } = violation
+  monotone.Violation { tree, split, feature, move, before, after } = violation
   :split(node) = found.trees[tree].nodes[split] else panic("a violation is at a split")
   :at_most(threshold, _, _) = node.test else panic("a violation is at a numeric split")
-  change = if found.features[feature].constraint == :increasing {
-    "raising it above {threshold}"
-  } else {
-    "lowering it to {threshold} or below"
+  is_raised = found.features[feature].constraint == :increasing
+  verb = if is_raised { "raising" } else { "lowering" }
+  change = match move {
+    :across_threshold => if is_raised { "above {threshold}" } else { "to {threshold} or below" }
+    :to_zero => "to zero"
+    :from_zero => "from zero"
   }
 
   "tree {tree}, split {split}, {found.title_of(feature)}: "
-    + "{change} can lower the tree's output from {before} to {after}"
+    + "{verb} it {change} can lower the tree's output from {before} to {after}"
 }
 
 pub type BadRow =

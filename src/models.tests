@@ -81,12 +81,14 @@ test "a model with no trees is loaded, and scores 0" {
   expect model.score([[1.0, none, 3.0]]) == [0.0]
 }
 
-// Whether a value is one of those meant by words such as "above 1", "to 1" or "to 1 or below".
-fn is_meant_by(words: Str, value: F64) -> Bool {
+// Whether a move is one of those meant by words such as "above 1", "to 1 or below" or "from zero".
+fn is_meant_by(words: Str, from: F64, to: F64) -> Bool {
   match words.words().list() {
-    ["above", limit] => value > trainer.number(limit)
-    ["to", limit] => value == trainer.number(limit)
-    ["to", limit, "or", "below"] => value <= trainer.number(limit)
+    ["above", limit] => from <= trainer.number(limit) < to
+    ["to", "zero"] => sketches.is_zero(to)
+    ["from", "zero"] => sketches.is_zero(from)
+    ["to", limit] => to == trainer.number(limit)
+    ["to", limit, "or", "below"] => to <= trainer.number(limit) < from
     else => panic("unknown words: {words}")
   }
 }
@@ -102,21 +104,23 @@ fn can_reproduce(reason: Str, tree: sketches.Sketch) -> Bool {
   is_raised = between(reason, "): ", " ") == "raising"
   before = trainer.number(between(reason, "output from ", " "))
   after = trainer.number(reason.cut_last(' ').1 else "")
-  targets = sketches.levels.filter(level => is_meant_by(between(reason, " it ", " can "), level))
-  sketches.all_rows().any(row => {
+  words = between(reason, " it ", " can ")
+  sketches.all_rows([], sketches.fine_levels).any(row => {
     from = row[feature] else return false
-    tree.value(row) == before and targets.any(to => {
+    tree.value(row) == before and sketches.fine_levels.any(to => {
       var moved = copy row
       moved[feature] = to
-      (to > from) == is_raised and tree.value(moved) == after
+      (to > from) == is_raised and tree.value(moved) == after and is_meant_by(words, from, to)
     })
   })
 }
 
 test "a reader who does what a refusal says can see the fall that it gives" (seed: u32) {
   var rng = random.new(seed)
+  has_zero_splits = each(false, true)
   for _ in 0..20 {
-    tree = sketches.random_tree(edit rng, 3)
+    var tree = sketches.random_tree(edit rng, 3)
+    if has_zero_splits { tree = tree.with_zero_splits(edit rng) }
     constraints = List.filled_by(sketches.width, _ => rng.below(3) - 1)
     _ = Model.load(sketches.model_file(constraints, [tree])) catch Refusal(refusal) {
       expect can_reproduce(refusal.reason, tree)

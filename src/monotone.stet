@@ -4,14 +4,37 @@
 // the lower leaf. Those rows part at a split on the feature. So at each such split, the check
 // compares the leaves on one side with those on the other that the same row could move to.
 // Comparing every leaf with every other would refuse trees that are monotone.
+//
+// A zero is a number to the caller even where a split takes it as missing. So rows can also part
+// there by moving to or from zero, without crossing the threshold.
 import ./forest {
-  Feature, Forest, Split, Tree, differs_only_in, improves, is_well_formed, value_from,
+  Feature, Forest, Split, Tree, differs_only_in, improves, is_well_formed, is_zero, value_from,
+  zero_limit,
 }
 import ./sets
 
+// How a change of a feature's value takes a row to the other side of a split.
+pub type Move = across_threshold | to_zero | from_zero
+
+// Whether changing a value from `from` to `to` is this kind of move at a split.
+spec fn Move.describes(self, split: Split, from: F64, to: F64) -> Bool {
+  split.test is :at_most(threshold, _, zero_is_missing) and match self {
+    :across_threshold => (from <= threshold) != (to <= threshold)
+    :to_zero => zero_is_missing and not is_zero(from) and is_zero(to)
+    :from_zero => zero_is_missing and is_zero(from) and not is_zero(to)
+  }
+}
+
 // Moving `feature` across a split in its declared direction can take a tree from `before` down to
 // `after`.
-pub data Violation { tree: Size, split: Size, feature: Size, before: F64, after: F64 }
+pub data Violation {
+  tree: Size,
+  split: Size,
+  feature: Size,
+  move: Move = :across_threshold,
+  before: F64,
+  after: F64,
+}
 
 // Whether two rows go down together from the node `at` to the split `fork`, and part there.
 spec fn diverge_at(tree: Tree, at: Int, row: [F64], other: [F64], fork: Int) -> Bool {
@@ -38,6 +61,8 @@ spec fn Violation.is_shown_by(
 ) -> Bool {
   forest.is_better_row(features, row, better, @feature)
     and diverge_at(tree, at, row, better, @split)
+    and tree.nodes.get(@split) is some(:split(split))
+    and @move.describes(split, row[@feature], better[@feature])
     and identical(value_from(tree, at, row), @before)
     and identical(value_from(tree, at, better), @after)
     and @after < @before
@@ -93,12 +118,16 @@ fn child(split: Split, side: Side) -> Size {
   if side == :left { split.left } else { split.right }
 }
 
-spec fn is_number_on(side: Side, split: Split, cell: F64) -> Bool {
-  split.test is :at_most(threshold, _, _)
-    and if side == :left { cell <= threshold } else { cell > threshold }
+fn Side.opposite(self) -> Side {
+  if self == :left { :right } else { :left }
 }
 
-// The values that a numeric feature can have on the way to a node.
+// Whether `to` lies on this side of `from`, where lower numbers are to the left.
+spec fn Side.is_way(self, from: F64, to: F64) -> Bool {
+  if self == :left { to <= from } else { to >= from }
+}
+
+// The numbers between two limits, and perhaps the missing value.
 type Range { above: F64, up_to: F64, may_be_missing: Bool }
 
 fn Range.whole() -> Range {
@@ -111,11 +140,7 @@ spec fn Range.has(self, cell: F64) -> Bool {
   if cell.is_nan() { @may_be_missing } else { @above < cell <= @up_to }
 }
 
-spec fn Range.is_inhabited(self) -> Bool {
-  not @is_empty() and not @above.is_nan() and @up_to <= F64.max_value()
-}
-
-// The values that a numeric split sends to one side.
+// The values that an ordinary numeric split sends to one side.
 fn Range.part(self, threshold: F64, missing_goes_left: Bool, side: Side) -> Range {
   proved require not threshold.is_nan()
 
@@ -129,6 +154,88 @@ fn Range.part(self, threshold: F64, missing_goes_left: Bool, side: Side) -> Rang
     :left => Range { above: @above, up_to: min(@up_to, threshold), may_be_missing }
     :right => Range { above: max(@above, threshold), up_to: @up_to, may_be_missing }
   }
+}
+
+// The highest number that's lower than every zero.
+const below_zero = (-zero_limit).nextafter(-1.0)
+
+// The numbers that are lower than every zero, or higher.
+fn Range.beside_zero(self, side: Side) -> Range {
+  claim every cell: F64 {
+    result.has(cell)
+      == (@has(cell) and if side == :left { cell < -zero_limit } else { cell > zero_limit })
+  }
+
+  match side {
+    :left => @part(below_zero, false, :left)
+    :right => @part(zero_limit, true, :right)
+  }
+}
+
+fn Range.zeros(self) -> Range {
+  claim every cell: F64 { result.has(cell) == (@has(cell) and is_zero(cell)) }
+
+  @part(below_zero, true, :right).part(zero_limit, false, :left)
+}
+
+// The values that a numeric feature can have on the way to a node. A split that takes zero as
+// missing parts the zeros from their neighbors. Below one, `for_zeros` says which zeros are left,
+// and `range` only speaks for the other values.
+type Numbers { range: Range, for_zeros: Range? = none }
+
+spec fn Numbers.has(self, cell: F64) -> Bool {
+  if @for_zeros is some(zeros) and is_zero(cell) { zeros.has(cell) } else { @range.has(cell) }
+}
+
+fn Numbers.zeros(self) -> Range { (@for_zeros else @range).zeros() }
+
+fn Numbers.is_empty(self) -> Bool {
+  if @for_zeros is none { return @range.is_empty() }
+  not @range.may_be_missing
+    and @range.beside_zero(:left).is_empty()
+    and @zeros().is_empty()
+    and @range.beside_zero(:right).is_empty()
+}
+
+spec fn Numbers.is_inhabited(self) -> Bool { not @is_empty() and @range.up_to <= F64.max_value() }
+
+spec fn Numbers.example(self) -> F64 {
+  claim if @is_inhabited() { @has(result) }
+
+  if @range.may_be_missing { return F64.nan() }
+  if @for_zeros is none { return @range.up_to }
+  if not @zeros().is_empty() { return @zeros().up_to }
+  if @range.beside_zero(:left).is_empty() { @range.up_to } else { @range.beside_zero(:left).up_to }
+}
+
+// The values that a numeric split sends to one side.
+fn Numbers.part(self, test: forest.Test, side: Side) -> Numbers {
+  proved require test is :at_most(limit, _, _) and not limit.is_nan()
+
+  claim test is :at_most(threshold, missing_goes_left, zero_is_missing) and every cell: F64 {
+    is_missing = cell.is_nan() or (zero_is_missing and is_zero(cell))
+    goes_left = if is_missing { missing_goes_left } else { cell <= threshold }
+    result.has(cell) == (@has(cell) and goes_left == (side == :left))
+  }
+
+  :at_most(threshold, missing_goes_left, zero_is_missing) = test else panic("the split is numeric")
+  for_zeros: Range? = if not zero_is_missing {
+    @for_zeros.map(zeros => zeros.part(threshold, missing_goes_left, side))
+  } else if missing_goes_left == (side == :left) {
+    @zeros()
+  } else {
+    Range { above: 0.0, up_to: 0.0, may_be_missing: false }
+  }
+
+  Numbers { range: @range.part(threshold, missing_goes_left, side), for_zeros }
+}
+
+// The numbers that lie on one side of a threshold, wherever a split sends them. A missing value is
+// neither higher nor lower than another, so it's on neither side.
+fn Numbers.beside(self, threshold: F64, side: Side) -> Numbers {
+  proved require not threshold.is_nan()
+
+  @part(:at_most(threshold, missing_goes_left: side != :left, zero_is_missing: false), side)
 }
 
 // The values that a categorical feature can have on the way to a node.
@@ -161,11 +268,13 @@ fn Codes.part(self, set: [u32], side: Side) -> Codes {
 
 // A *region* has one of these for each feature. Splits only narrow the half that suits the feature.
 // It isn't a variant, since that slowed the check of numeric splits.
-type Values { range: Range, codes: Codes }
+type Values { numbers: Numbers, codes: Codes }
 
-fn Values.whole() -> Values { Values { range: Range.whole(), codes: :outside([]) } }
+fn Values.whole() -> Values {
+  Values { numbers: Numbers { range: Range.whole() }, codes: :outside([]) }
+}
 
-spec fn Values.has(self, cell: F64) -> Bool { @range.has(cell) and @codes.has(cell) }
+spec fn Values.has(self, cell: F64) -> Bool { @numbers.has(cell) and @codes.has(cell) }
 
 spec fn is_in(region: [Values], row: [F64]) -> Bool {
   row.size == region.size and every feature in 0..row.size { region[feature].has(row[feature]) }
@@ -179,16 +288,16 @@ spec fn is_inhabited(features: [Feature], region: [Values]) -> Bool {
 
 spec fn Values.is_inhabited(self, feature: Feature) -> Bool {
   if feature.is_categorical {
-    not @codes.is_empty() and identical(@range, Range.whole())
+    not @codes.is_empty() and identical(@numbers, Numbers { range: Range.whole() })
   } else {
-    @range.is_inhabited() and @codes is :outside(set) and set.size == 0
+    @numbers.is_inhabited() and @codes is :outside(set) and set.size == 0
   }
 }
 
 spec fn Values.example(self, feature: Feature) -> F64 {
   claim if @is_inhabited(feature) { @has(result) }
 
-  if not feature.is_categorical and @range.above < @range.up_to { return @range.up_to }
+  if not feature.is_categorical { return @numbers.example() }
   if @codes is :among(set) and sets.first_from(set, 0) is some(code) {
     F64(code)
   } else {
@@ -269,12 +378,12 @@ proof fn stays_in_bounds(walk: Walk, at: Size) {
   }
 }
 
-// A move across a split, which gives `feature` a value in `range` and so takes a row to the node
+// A move across a split, which gives `feature` one of `numbers` and so takes a row to the node
 // `to`.
-data Crossing { split: Size, feature: Size, range: Range, to: Size }
+data Crossing { split: Size, feature: Size, move: Move, numbers: Numbers, to: Size }
 
-spec fn Violation.is_at(self, tree: Size, split: Size, feature: Size) -> Bool {
-  @tree == tree and @split == split and @feature == feature and @after < @before
+spec fn Violation.is_at(self, tree: Size, split: Size, feature: Size, move: Move) -> Bool {
+  @tree == tree and @split == split and @feature == feature and @move == move and @after < @before
 }
 
 // Visits each child of a split that a row of the region can reach, with the part of the region that
@@ -286,16 +395,32 @@ inline fn Walk.visit_children(
   visit: fn(Size, edit List<Values>) fails Violation,
 ) {
   match split.test {
-    :at_most(threshold, missing_goes_left, _) => {
-      range = region[split.feature].range
-      region[split.feature].range = range.part(threshold, missing_goes_left, :left)
-      if not region[split.feature].range.is_empty() { visit(split.left, edit region) }
-      region[split.feature].range = range.part(threshold, missing_goes_left, :right)
-      if not region[split.feature].range.is_empty() { visit(split.right, edit region) }
-      region[split.feature].range = range
+    // Narrowing the range alone is much quicker, and is all that most splits need.
+    :at_most(threshold, missing_goes_left, false)
+        if region[split.feature].numbers.for_zeros is none => {
+      range = region[split.feature].numbers.range
+      region[split.feature].numbers.range = range.part(threshold, missing_goes_left, :left)
+      if not region[split.feature].numbers.range.is_empty() { visit(split.left, edit region) }
+      region[split.feature].numbers.range = range.part(threshold, missing_goes_left, :right)
+      if not region[split.feature].numbers.range.is_empty() { visit(split.right, edit region) }
+      region[split.feature].numbers.range = range
     }
+    :at_most(_, _, _) => visit_by_numbers(split, edit region, visit)
     :in_set(set) => visit_by_set(split, @tree.sets[set], edit region, visit)
   }
+}
+
+fn visit_by_numbers(
+  split: Split,
+  edit region: List<Values>,
+  visit: fn(Size, edit List<Values>) fails Violation,
+) {
+  numbers = region[split.feature].numbers
+  region[split.feature].numbers = numbers.part(split.test, :left)
+  if not region[split.feature].numbers.is_empty() { visit(split.left, edit region) }
+  region[split.feature].numbers = numbers.part(split.test, :right)
+  if not region[split.feature].numbers.is_empty() { visit(split.right, edit region) }
+  region[split.feature].numbers = numbers
 }
 
 fn visit_by_set(
@@ -340,23 +465,25 @@ fn Walk.verify_subtree(self, at: Size, edit region: List<Values>) {
 
   :split(split) = @tree.nodes[at] else return
   match @features[split.feature].constraint {
-    :increasing => @verify_split(at, split, worse: :left, better: :right, edit region)
-    :decreasing => @verify_split(at, split, worse: :right, better: :left, edit region)
+    :increasing => @verify_split(at, split, better: :right, edit region)
+    :decreasing => @verify_split(at, split, better: :left, edit region)
     :free => {}
   }
 
   @visit_children(split, edit region, (next, edit part) => @verify_subtree(next, edit part))
 }
 
-// Checks that no row of the region loses by crossing a split from its worse side to its better one.
-fn Walk.verify_split(
-  self,
-  at: Size,
-  split: Split,
-  worse: Side,
-  better: Side,
-  edit region: List<Values>,
-) {
+// Whether two rows differ only in a split's feature, and go different ways there.
+spec fn Walk.part_at(self, split: Split, row: [F64], moved: [F64]) -> Bool {
+  split.feature < row.size
+    and differs_only_in(row, moved, split.feature)
+    and forest.goes_left(@tree, split, row[split.feature])
+      != forest.goes_left(@tree, split, moved[split.feature])
+}
+
+// Checks that no row of the region loses by moving to the other side of a split, when its feature
+// moves the better way.
+fn Walk.verify_split(self, at: Size, split: Split, better: Side, edit region: List<Values>) {
   proved require @fits(at, region) and identical(@tree.nodes[at], :split(split))
   proved require split.test is :at_most(_, _, _)
 
@@ -365,40 +492,70 @@ fn Walk.verify_split(
     every row: List<F64>, moved: List<F64> {
       if is_in(old region, row)
           and is_in(old region, moved)
-          and differs_only_in(row, moved, split.feature)
-          and is_number_on(worse, split, row[split.feature])
-          and is_number_on(better, split, moved[split.feature]) {
-        value_from(@tree, child(split, worse), row)
-          <= value_from(@tree, child(split, better), moved)
+          and @part_at(split, row, moved)
+          and better.is_way(row[split.feature], moved[split.feature]) {
+        value_from(@tree, at, row) <= value_from(@tree, at, moved)
       }
     }
   }
 
   claim if fails Violation(found) {
-    found.is_at(@number, at, split.feature) and any row: List<F64>, moved: List<F64> {
+    found.is_at(@number, at, split.feature, found.move) and any row: List<F64>, moved: List<F64> {
       is_in(old region, row)
         and is_in(old region, moved)
-        and differs_only_in(row, moved, split.feature)
-        and is_number_on(worse, split, row[split.feature])
-        and is_number_on(better, split, moved[split.feature])
-        and identical(value_from(@tree, child(split, worse), row), found.before)
-        and identical(value_from(@tree, child(split, better), moved), found.after)
+        and @part_at(split, row, moved)
+        and better.is_way(row[split.feature], moved[split.feature])
+        and found.move.describes(split, row[split.feature], moved[split.feature])
+        and identical(value_from(@tree, at, row), found.before)
+        and identical(value_from(@tree, at, moved), found.after)
     }
   }
 
-  :at_most(threshold, missing_goes_left, _) = split.test else panic("a declared feature is numeric")
-  range = region[split.feature].range
+  :at_most(threshold, missing_goes_left, zero_is_missing) =
+    split.test else panic("a declared feature is numeric")
+  numbers = region[split.feature].numbers
+  worse = better.opposite()
 
-  // A missing value is neither higher nor lower than another, so it takes no part in a crossing.
-  numbers = Range { ..range, may_be_missing: false }
-  start = numbers.part(threshold, missing_goes_left, worse)
-  end = numbers.part(threshold, missing_goes_left, better)
+  // First come the values that the split sends the way that its threshold does.
+  start = numbers.beside(threshold, worse).part(split.test, worse)
+  end = numbers.beside(threshold, better).part(split.test, better)
+  @verify_move(at, split, :across_threshold, start, end, better, edit region)
+  if not zero_is_missing { return }
+
+  // That leaves any zeros that it sends the other way, apart from the numbers around them.
+  default_side: Side = if missing_goes_left { :left } else { :right }
+  around = numbers.beside(threshold, default_side.opposite())
+  zeros = Numbers { range: around.zeros() }
+  before_zero = Numbers { range: around.range.beside_zero(worse) }
+  after_zero = Numbers { range: around.range.beside_zero(better) }
+  @verify_move(at, split, :to_zero, before_zero, zeros, default_side, edit region)
+  @verify_move(at, split, :from_zero, zeros, after_zero, default_side.opposite(), edit region)
+}
+
+// Checks that no row of the region loses by moving from a value in `start` to one in `end`, which
+// takes it from the other side of a split to `side`.
+fn Walk.verify_move(
+  self,
+  at: Size,
+  split: Split,
+  move: Move,
+  start: Numbers,
+  end: Numbers,
+  side: Side,
+  edit region: List<Values>,
+) {
   if start.is_empty() or end.is_empty() { return }
+  numbers = replace(edit region[split.feature].numbers, start)
+  crossing = Crossing {
+    split: at,
+    feature: split.feature,
+    move,
+    numbers: end,
+    to: child(split, side),
+  }
 
-  region[split.feature].range = start
-  crossing = Crossing { split: at, feature: split.feature, range: end, to: child(split, better) }
-  @verify_crossing(child(split, worse), crossing, edit region)
-  region[split.feature].range = range
+  @verify_crossing(child(split, side.opposite()), crossing, edit region)
+  region[split.feature].numbers = numbers
 }
 
 // Follows the region's rows from `at` to each leaf that they reach before the crossing.
@@ -406,7 +563,7 @@ fn Walk.verify_crossing(self, at: Size, crossing: Crossing, edit region: List<Va
   proved require @fits(at, region)
     and crossing.to < @tree.nodes.size
     and crossing.feature < region.size
-  proved require crossing.range.is_inhabited()
+  proved require crossing.numbers.is_inhabited()
   proved require not @features[crossing.feature].is_categorical
   decreases @tree.nodes.size - at
 
@@ -415,18 +572,18 @@ fn Walk.verify_crossing(self, at: Size, crossing: Crossing, edit region: List<Va
     every row: List<F64>, moved: List<F64> {
       if is_in(old region, row)
           and differs_only_in(row, moved, crossing.feature)
-          and crossing.range.has(moved[crossing.feature]) {
+          and crossing.numbers.has(moved[crossing.feature]) {
         value_from(@tree, at, row) <= value_from(@tree, crossing.to, moved)
       }
     }
   }
 
   claim if fails Violation(found) {
-    found.is_at(@number, crossing.split, crossing.feature)
+    found.is_at(@number, crossing.split, crossing.feature, crossing.move)
       and any row: List<F64>, moved: List<F64> {
         is_in(old region, row)
           and differs_only_in(row, moved, crossing.feature)
-          and crossing.range.has(moved[crossing.feature])
+          and crossing.numbers.has(moved[crossing.feature])
           and identical(value_from(@tree, at, row), found.before)
           and identical(value_from(@tree, crossing.to, moved), found.after)
       }
@@ -437,8 +594,8 @@ fn Walk.verify_crossing(self, at: Size, crossing: Crossing, edit region: List<Va
   if @bounds[at].highest <= @bounds[crossing.to].lowest { return }
   match @tree.nodes[at] {
     :leaf(before) => {
-      range = region[crossing.feature].range
-      region[crossing.feature].range = crossing.range
+      numbers = region[crossing.feature].numbers
+      region[crossing.feature].numbers = crossing.numbers
 
       // Any row after the crossing can be moved back, to one that reaches this leaf.
       spec back = some_row_in(@features, old region)[crossing.feature]
@@ -450,7 +607,7 @@ fn Walk.verify_crossing(self, at: Size, crossing: Crossing, edit region: List<Va
       }
 
       @verify_floor(crossing.to, before, crossing, edit region)
-      region[crossing.feature].range = range
+      region[crossing.feature].numbers = numbers
     }
     :split(split) => {
       @visit_children(
@@ -475,7 +632,7 @@ fn Walk.verify_floor(self, at: Size, before: F64, crossing: Crossing, edit regio
   }
 
   claim if fails Violation(found) {
-    found.is_at(@number, crossing.split, crossing.feature)
+    found.is_at(@number, crossing.split, crossing.feature, crossing.move)
       and identical(found.before, before)
       and any row: List<F64> {
         is_in(old region, row) and identical(value_from(@tree, at, row), found.after)
@@ -490,6 +647,7 @@ fn Walk.verify_floor(self, at: Size, before: F64, crossing: Crossing, edit regio
       tree: @number,
       split: crossing.split,
       feature: crossing.feature,
+      move: crossing.move,
       before,
       after,
     }

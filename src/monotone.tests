@@ -82,12 +82,22 @@ fn split_count(tree: Sketch) -> Size {
   if tree is :fork(_, left, right) { 1 + split_count(left) + split_count(right) } else { 0 }
 }
 
-// The number of the split at which two rows go different ways. They have to reach different leaves.
-fn parting_split(tree: Sketch, a: [F64?], b: [F64?]) -> Size {
+// The number and test of the split at which two rows go different ways. They have to reach
+// different leaves.
+fn parting_split(tree: Sketch, a: [F64?], b: [F64?], number: Size = 0) -> (Size, Test) {
   :fork(test, left, right) = tree else panic("the rows reach the same leaf")
-  if test.sends_left(a) != test.sends_left(b) { return 0 }
-  if test.sends_left(a) { return 1 + parting_split(left, a, b) }
-  1 + split_count(left) + parting_split(right, a, b)
+  if test.sends_left(a) != test.sends_left(b) { return (number, test) }
+  if test.sends_left(a) { return parting_split(left, a, b, number + 1) }
+  parting_split(right, a, b, number + 1 + split_count(left))
+}
+
+// The threshold is only to blame if the split sends both values the way that it says.
+fn move_at(test: Test, from: F64, to: F64) -> Move {
+  for (value, move) in [(from, Move.from_zero), (to, Move.to_zero)] {
+    if test.sends_left([value, value, value]) != (value <= test.threshold) { return move }
+  }
+
+  :across_threshold
 }
 
 // Finds every violation by trying each row with each better value of each feature.
@@ -96,23 +106,20 @@ fn all_violations(
   number: Size,
   tree: Sketch,
   categorical: [Int] = [],
+  levels: [F64] = sketches.levels,
 ) -> List<Violation> {
   var found = List<Violation>()
-  for row in sketches.all_rows(categorical) {
+  for row in sketches.all_rows(categorical, levels) {
     for feature, sign in constraints {
       from = row[feature] else continue
-      for to in sketches.levels.filter(level => (level - from) * F64(sign) > 0.0) {
+      for to in levels.filter(level => (level - from) * F64(sign) > 0.0) {
         var moved = copy row
         moved[feature] = to
         (before, after) = (tree.value(row), tree.value(moved))
         if after >= before { continue }
-        found.push(Violation {
-          tree: number,
-          split: parting_split(tree, row, moved),
-          feature,
-          before,
-          after,
-        })
+        (split, test) = parting_split(tree, row, moved)
+        move = move_at(test, from, to)
+        found.push(Violation { tree: number, split, feature, move, before, after })
       }
     }
   }
@@ -142,6 +149,75 @@ test "the same holds of trees that have categorical splits" (seed: u32) {
   constraints = [2 * rng.below(2) - 1, 0, 0]
   tree = sketches.random_tree(edit rng, 2 + rng.below(4), categorical)
   expected = all_violations(constraints, 0, tree, categorical)
+  match violation(constraints, [tree]) {
+    some(found) => expect expected.has(found)
+    none => expect expected == []
+  }
+}
+
+fn zero_step(
+  threshold: F64,
+  zero_goes_left: Bool,
+  take left: Sketch,
+  take right: Sketch,
+) -> Sketch {
+  :fork(
+    Test { feature: 0, threshold, missing_goes_left: zero_goes_left, zero_is_missing: true },
+    left,
+    right,
+  )
+}
+
+test "a zero that goes against the threshold can't make a score fall" {
+  for (sign, threshold, zero_goes_left, move) in [
+    (1, 5.0, false, Move.from_zero),
+    (1, -5.0, true, Move.to_zero),
+    (-1, 5.0, false, Move.to_zero),
+    (-1, -5.0, true, Move.from_zero),
+  ] {
+    (left, right) = if sign == 1 { (1.0, 2.0) } else { (2.0, 1.0) }
+    expect violation(
+      [sign, 0, 0],
+      [zero_step(threshold, zero_goes_left, :leaf(left), :leaf(right))],
+    ) == Violation { tree: 0, split: 0, feature: 0, move, before: 2.0, after: 1.0 }
+    expect violation(
+      [sign, 0, 0],
+      [zero_step(threshold, not zero_goes_left, :leaf(left), :leaf(right))],
+    ) is none
+    expect violation([sign, 0, 0], [zero_step(threshold, zero_goes_left, :leaf(1.0), :leaf(1.0))])
+      is none
+  }
+}
+
+test "a zero that goes against the threshold is accepted if later splits put it back in order" {
+  // Below 0 the output is 1, at 0 it's 2, up to 5 it's 3, and then it's 4.
+  tree = zero_step(5.0, false, step(0, 0.0, 1.0, 3.0), step(0, 5.0, 2.0, 4.0))
+  expect violation([1, 0, 0], [tree]) is none
+}
+
+test "a split that only sets zero apart has falls on both sides of it" {
+  (left, right, move) = each((1.0, 2.0, Move.from_zero), (2.0, 1.0, Move.to_zero))
+  expect violation([1, 0, 0], [zero_step(F64.infinity(), false, :leaf(left), :leaf(right))])
+    == Violation { tree: 0, split: 0, feature: 0, move, before: 2.0, after: 1.0 }
+}
+
+test "a fall that only shows when another feature is zero is refused" {
+  // A missing value doesn't get to the second split, and of the numbers that do, only zero goes
+  // right.
+  inner = zero_step(5.0, false, :leaf(0.0), step(1, 0.0, 2.0, 1.0))
+  expect violation([0, 1, 0], [fork(0, 3.0, inner, :leaf(0.0))])
+    == Violation { tree: 0, split: 2, feature: 1, before: 2.0, after: 1.0 }
+  expect violation([0, 1, 0], [fork(0, -3.0, inner, :leaf(0.0))]) is none
+}
+
+test "with zero as missing too, a model is refused exactly when it can fall, for a real fall" (
+  seed: u32,
+) {
+  var rng = random.new(seed)
+  categorical: List<Int> = each([], [1])
+  constraints = [2 * rng.below(2) - 1, 0, rng.below(3) - 1]
+  tree = sketches.random_tree(edit rng, 1 + rng.below(4), categorical).with_zero_splits(edit rng)
+  expected = all_violations(constraints, 0, tree, categorical, sketches.fine_levels)
   match violation(constraints, [tree]) {
     some(found) => expect expected.has(found)
     none => expect expected == []

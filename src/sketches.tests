@@ -11,6 +11,15 @@ const thresholds = [-1.0, 0.0, 1.0]
 // row does.
 pub const levels = [-1.0, 0.0, 1.0, 1.5]
 
+// These lie at the ends of the trainer's range of zeros, just outside it, and inside.
+const near_zero = [
+  -1.0000000180025096e-35, -1.0000000180025095e-35, 0.0, 1.0000000180025095e-35,
+  1.0000000180025096e-35,
+]
+
+// The levels for trees that have been through `with_zero_splits`.
+pub const fine_levels: List<F64> = [-1.0] + near_zero + [1.0, 1.5]
+
 // Sets are drawn from these, which lie at the ends of words. No set has the last one.
 const codes = [0, 31, 32, 95, 96]
 
@@ -67,32 +76,34 @@ pub fn random_tree(edit rng: random.Rng, depth: Int, categorical: [Int] = []) ->
   :fork(test, left, random_tree(edit rng, depth - 1, categorical))
 }
 
-// Gives about half of a tree's splits the type that takes zero as missing.
+// Gives about half of a tree's splits the type that takes zero as missing. A threshold of 0 may
+// become one that's near it.
 pub fn Sketch.with_zero_splits(self, edit rng: random.Rng) -> Sketch {
   :fork(test, left, right) = self else return self
-  changed = Test { ..test, zero_is_missing: rng.chance(0.5) }
+  var changed = Test { ..test, zero_is_missing: rng.chance(0.5) }
+  if test.threshold == 0.0 { changed.threshold = near_zero[rng.below(near_zero.size)] }
   new_left = left.with_zero_splits(edit rng)
   :fork(changed, new_left, right.with_zero_splits(edit rng))
 }
 
 // Every row whose features are each missing, or at one of the levels or codes.
-pub fn all_rows(categorical: [Int] = []) -> List<List<F64?>> {
+pub fn all_rows(categorical: [Int] = [], numbers: [F64] = levels) -> List<List<F64?>> {
   var rows = List<List<F64?>>()
-  for a in all_cells(categorical.has(0)) {
-    for b in all_cells(categorical.has(1)) {
-      for c in all_cells(categorical.has(2)) { rows.push([a, b, c]) }
+  for a in all_cells(categorical.has(0), numbers) {
+    for b in all_cells(categorical.has(1), numbers) {
+      for c in all_cells(categorical.has(2), numbers) { rows.push([a, b, c]) }
     }
   }
 
   rows
 }
 
-fn all_cells(is_categorical: Bool) -> List<F64?> {
+fn all_cells(is_categorical: Bool, numbers: [F64]) -> List<F64?> {
   var cells: List<F64?> = [none]
   for value in if is_categorical {
     codes.map(code => F64(code))
   } else {
-    levels.map(level => level)
+    numbers.map(number => number)
   } {
     cells.push(value)
   }
