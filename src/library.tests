@@ -52,7 +52,11 @@ test "a model's features and trees are read" {
 fn nodes_of(tree: trainer.Tree) -> List<Node> {
   splits = tree.splits.map(split => Node.split(Split {
     feature: split.feature,
-    test: :at_most(trainer.number(split.threshold), split.sends_left(none), false),
+    test: :at_most(
+      trainer.number(split.threshold),
+      split.sends_left(none),
+      split.takes_zero_as_missing(),
+    ),
     left: position_of(split.left, tree),
     right: position_of(split.right, tree),
   }))
@@ -67,7 +71,7 @@ fn position_of(child: Int, tree: trainer.Tree) -> Size {
 // A refusal gives a split's position, so that has to be its number in the file.
 test "a trainer's file is read exactly, and its splits keep their numbers" (seed: u32) {
   var rng = random.new(seed)
-  model = trainer.random_model(edit rng)
+  model = trainer.random_model(edit rng, zero_as_missing: each(false, true))
   found = forest_in(model.file())
   expect found.trees.map(tree => tree.nodes) == model.trees.map(tree => nodes_of(tree))
   expect found.features.map(feature => feature.constraint)

@@ -11,6 +11,7 @@ const credit: Str = embed "../examples/credit.txt"
 const unfair: Str = embed "../examples/unfair.txt"
 const regions: Str = embed "../examples/regions.txt"
 const premium: Str = embed "../examples/premium.txt"
+const sparse: Str = embed "../examples/sparse.txt"
 
 const credit_verdict = "credit.txt: accepted: 2 trees; increasing: income; decreasing: debt\n"
 const unfair_reason = "tree 1, split 1, feature 0 (income): raising it above 90000 can lower the tree's output from 4 to 3.5"
@@ -233,7 +234,11 @@ test "a trainer's models are each served with their own scores, in a batch or ro
   seed: u32,
 ) with scenarios {
   var rng = random.new(seed), input = "", expected = List<List<F64>>()
-  trained = [("a", trainer.random_model(edit rng)), ("b", trainer.random_model(edit rng))]
+  zero_as_missing = each(false, true)
+  trained = [
+    ("a", trainer.random_model(edit rng)),
+    ("b", trainer.random_model(edit rng, zero_as_missing)),
+  ]
   for (name, model) in trained {
     rows = model.random_rows(edit rng, 20)
     for batch in [rows] + rows.map(row => List.filled(1, row)) {
@@ -536,4 +541,134 @@ test "features that share labels each score them by their own list, in a batch o
 fn label_of(cell: F64?, labels: [Text]) -> Text {
   code = cell?.to_int() else return "null"
   labels[code]
+}
+
+test "a model that takes zero as missing is accepted, and scores zero as it does null"
+    with scenarios {
+  with_tool(() => {
+    expect verdict_on(sparse) == "m: accepted: 3 trees; increasing: income; nothing decreasing\n"
+    rows = "[[40000,0,0],[40000,null,null],[40000,-0.0,0.0],[40000,-100,2.5],[40000,-99,3],"
+      + "[0,1,1],[40000,-1,-1]]"
+    expect answer_of(sparse, rows) == `{"scores":[612,612,612,611,622,521,621]}`
+    expect answer_of(sparse, "[[40000,0,0]]") == `{"scores":[612]}`
+  })
+}
+
+// A tree of one split, on feature 0.
+fn stump(threshold: Str, decision_type: u8, left: F64, right: F64) -> trainer.Tree {
+  split = trainer.Split { feature: 0, threshold, decision_type, left: -1, right: -2 }
+  trainer.Tree { splits: [split], leaves: [left, right] }
+}
+
+test "zero is the trainer's range, with both of its ends" with scenarios {
+  trees = [
+    stump("5", 4, 1.0, 2.0),
+    stump("-5", 6, 10.0, 20.0),
+    stump("1.0000000180025095e-35", 4, 100.0, 200.0),
+  ]
+  rows = "[[1.0000000180025095e-35],[-1.0000000180025095e-35],[1e-300],"
+    + "[1.0000000180025096e-35],[-1.0000000180025096e-35],[null]]"
+  expected = `{"scores":[212,212,212,221,121,212]}`
+  with_tool(() => {
+    expect answer_of(trainer.Model { constraints: [0], trees }.file(), rows) == expected
+
+    // A model that has a categorical feature reads its numbers another way.
+    file = trainer.Model { constraints: [0, 0], trees }.file()
+      .replace(" [-2000:1.0000000000000001e+300]", " 0:1")
+    expect verdict_on(file).contains("categorical by code")
+    expect answer_of(file, rows.replace("],", ",0],").replace("]]", ",0]]")) == expected
+  })
+}
+
+test "at a feature's other splits, 0 is still an ordinary number" with scenarios {
+  splits = [
+    trainer.Split { feature: 0, threshold: "5", decision_type: 4, left: -1, right: 1 },
+    trainer.Split { feature: 0, threshold: "3", decision_type: 8, left: -2, right: -3 },
+  ]
+
+  trees = [
+    trainer.Tree { splits, leaves: [1.0, 2.0, 3.0] },
+    stump("-5", 10, 10.0, 20.0),
+    stump("-5", 2, 100.0, 200.0),
+  ]
+  with_tool(() => {
+    expect answer_of(trainer.Model { constraints: [0], trees }.file(), "[[0],[null],[1],[6],[-5]]")
+      == `{"scores":[222,213,221,223,111]}`
+  })
+}
+
+test "a declared feature may take zero as missing, if zero stays in order" with scenarios {
+  splits = [
+    trainer.Split { feature: 0, threshold: "30000", decision_type: 6, left: 1, right: 2 },
+    trainer.Split { feature: 1, threshold: "5000", decision_type: 6, left: -1, right: -2 },
+    trainer.Split { feature: 1, threshold: "5000", decision_type: 6, left: -3, right: -4 },
+  ]
+
+  tree = trainer.Tree { splits, leaves: [520.0, 480.0, 640.0, 590.5] }
+  file = trainer.Model { constraints: [1, -1], trees: [tree] }.file()
+  with_tool(() => {
+    expect answer_of(file, "[[0,0],[null,null],[30000,5001],[30001,0],[30001,5001]]")
+      == `{"scores":[520,520,480,640,590.5]}`
+  })
+}
+
+test "a refusal says whether a fall is across the threshold, to zero or from zero" with scenarios {
+  with_tool(() => {
+    for (sign, tree, change) in [
+      (1, stump("50000", 6, 8.0, 2.0), "raising it above 50000"),
+      (1, stump("50000", 4, 2.0, 8.0), "raising it from zero"),
+      (1, stump("-100", 6, 2.0, 8.0), "raising it to zero"),
+      (-1, stump("50000", 6, 2.0, 8.0), "lowering it to 50000 or below"),
+      (-1, stump("50000", 4, 8.0, 2.0), "lowering it to zero"),
+      (-1, stump("-100", 6, 8.0, 2.0), "lowering it from zero"),
+    ] {
+      expect verdict_on(trainer.Model { constraints: [sign], trees: [tree] }.file())
+        == "m: refused: tree 0, split 0, feature 0 (Column_0): {change} can lower the tree's output from 8 to 2\n"
+    }
+  })
+}
+
+test "0 is still a code, and a categorical feature can't take zero as missing" with scenarios {
+  file = model_with([
+    "num_leaves=4\nnum_cat=1\nsplit_feature=1 0 0\nthreshold=0 50 -50\ndecision_type={each(5, 9)} 4 6",
+    "left_child=1 -1 -3\nright_child=2 -2 -4\nleaf_value=1 2 3 4\ncat_boundaries=0 1\ncat_threshold=1",
+  ]).replace("constraints=1 0", "constraints=0 0")
+
+  with_tool(() => {
+    expect answer_of(file, "[[0,0],[7,0],[0,null],[7,1]]") == `{"scores":[2.5,1.5,3.5,4.5]}`
+    expect answer_of(file, `[["0",0]]`) == `{"error":"row 0, feature 0 (income): not a number"}`
+    for features in ["1 1 0", "1 0 1"] {
+      expect verdict_on(file.replace("split_feature=1 0 0", "split_feature={features}"))
+        == "m: refused: feature 1 (region) is categorical, but has a numeric split\n"
+    }
+  })
+}
+
+test "a decision type above 11 is refused" with scenarios {
+  with_tool(() => {
+    expect verdict_on(
+      trainer.Model { constraints: [1], trees: [stump("50000", 12, 1.0, 2.0)] }.file()
+    ) == "m: refused: tree 0: split 0: decision_type can't be 12\n"
+  })
+}
+
+test "no served score falls as an increasing feature rises through zero" (seed: u32)
+    with scenarios {
+  var rng = random.new(seed)
+  tree = sketches.random_tree(edit rng, 2).with_zero_splits(edit rng)
+  rows = sketches.all_rows([], sketches.fine_levels).filter(row => row[0] is not none)
+  with_tool(() => {
+    scenarios.write_file("m", sketches.model_file([1, 0, 0], [tree]))
+    result = run_command("serve m", input: request_for("m", rows))
+    expected = rows.map(row => tree.value(row))
+    stride = rows.size / sketches.fine_levels.size
+    never_falls = every at in stride..rows.size { expected[at - stride] <= expected[at] }
+    if never_falls {
+      expect scores_in(result.stdout) == expected
+    } else {
+      expect result.exit_code == 1
+        and result.stdout == ""
+        and result.stderr.starts_with("m: refused: tree")
+    }
+  })
 }

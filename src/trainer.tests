@@ -25,7 +25,11 @@ pub fn number(text: Str) -> F64 {
   if text == "inf" { F64.infinity() } else { text.to_float() else panic("that isn't a number") }
 }
 
+pub fn Split.takes_zero_as_missing(self) -> Bool { @decision_type >> 2 == 1 }
+
 pub fn Split.sends_left(self, cell: F64?) -> Bool {
+  is_zero = (cell else 0.0).abs() <= 1.0000000180025095e-35
+  if is_zero and @takes_zero_as_missing() { return @decision_type & 2 != 0 }
   was_trained_with_missing = @decision_type >> 2 == 2
   if cell is none and was_trained_with_missing { return @decision_type & 2 != 0 }
   (cell else 0.0) <= number(@threshold)
@@ -47,16 +51,20 @@ pub fn Model.score(self, row: [F64?]) -> F64 {
   total
 }
 
-// A model of up to 12 features, which keeps its constraints.
-pub fn random_model(edit rng: random.Rng) -> Model {
+// A model of up to 12 features, which keeps its constraints. So only its free features may take
+// zero as missing.
+pub fn random_model(edit rng: random.Rng, zero_as_missing: Bool = false) -> Model {
   constraints = List.filled_by(1 + rng.below(12), _ => rng.below(3) - 1)
-  trees = List.filled_by(1 + rng.below(6), _ => grow(edit rng, constraints, 1 + rng.below(31)))
+  trees = List.filled_by(
+    1 + rng.below(6),
+    _ => grow(edit rng, constraints, 1 + rng.below(31), zero_as_missing),
+  )
   Model { constraints, trees }
 }
 
 // Splits one leaf after another, in any order, and numbers the splits as they're made. The left
 // half of a leaf keeps its number, and the right half gets the next one.
-fn grow(edit rng: random.Rng, constraints: [Int], leaf_count: Int) -> Tree {
+fn grow(edit rng: random.Rng, constraints: [Int], leaf_count: Int, zero_as_missing: Bool) -> Tree {
   var splits = List<Split>(), limits: List<(F64, F64)> = [(-1.0, 1.0)]
   for made in 0..leaf_count - 1 {
     leaf = rng.below(limits.size)
@@ -66,10 +74,11 @@ fn grow(edit rng: random.Rng, constraints: [Int], leaf_count: Int) -> Tree {
     }
 
     feature = rng.below(constraints.size)
+    type_count = if zero_as_missing and constraints[feature] == 0 { 6 } else { 4 }
     splits.push(Split {
       feature,
       threshold: thresholds[rng.below(thresholds.size)],
-      decision_type: u8([0, 2, 8, 10][rng.below(4)]),
+      decision_type: u8([0, 2, 8, 10, 4, 6][rng.below(type_count)]),
       left: -1 - leaf,
       right: -1 - limits.size,
     })
