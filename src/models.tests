@@ -7,6 +7,7 @@ import ./trainer
 
 const credit: [u8] = embed "../examples/credit.txt"
 const regions: [u8] = embed "../examples/regions.txt"
+const sparse: [u8] = embed "../examples/sparse.txt"
 
 fn one_split(feature: Size, leaf: F64) -> Forest {
   split = Split { feature, test: :at_most(0.0, true, false), left: 1, right: 2 }
@@ -50,6 +51,15 @@ test "a model isn't loaded if the library scores by other sets than the ones tha
   reported = model.forest
   Library.forest.answer_next(:ok(reported))
   expect Model.load(regions) fails WrongScores {}
+}
+
+test "a model isn't loaded if the library takes zero as a number where it reports it as missing" {
+  model = Model.load(sparse)
+  reported = model.forest
+  Library.forest.answer_next(:ok(reported))
+  (before, after) =
+    each(("decision_type=4", "decision_type=8"), ("decision_type=6", "decision_type=10"))
+  expect Model.load(sparse.replace(before, after)) fails WrongScores {}
 }
 
 test "a wrong default direction is noticed in a model that has many unused features" {

@@ -10,7 +10,8 @@ const row_count = 32
 const missing_period = 8
 
 // Each feature is missing, on one of its thresholds or codes, or just above one, since that's where
-// two ways of walking a tree would disagree. A model always gets the same rows.
+// two ways of walking a tree would disagree. So is either end of the range of zeros, at a split
+// that takes them as missing. A model always gets the same rows.
 pub fn rows_for(model: Forest) -> List<List<F64?>> {
   require model.is_well_formed()
 
@@ -32,6 +33,7 @@ fn random_row(model: Forest, edit rng: random.Rng) -> List<F64?> {
     :split(split) = tree.nodes[rng.below(tree.nodes.size)] else continue
     is_on = rng.chance(0.5)
     value = match split.test {
+      :at_most(_, _, true) if rng.chance(0.5) => random_end_of_zeros(edit rng, is_on)
       :at_most(threshold, _, _) => if is_on {
         threshold
       } else {
@@ -44,6 +46,12 @@ fn random_row(model: Forest, edit rng: random.Rng) -> List<F64?> {
   }
 
   row
+}
+
+// Returns the lowest or highest zero, or else the number just beyond it.
+fn random_end_of_zeros(edit rng: random.Rng, is_on: Bool) -> F64 {
+  size = if is_on { forest.zero_limit } else { forest.zero_limit.nextafter(1.0) }
+  if rng.chance(0.5) { size } else { -size }
 }
 
 // Returns the set's next code from a random place, or that place if the set has no more.
