@@ -149,10 +149,17 @@ fn Range.part(self, threshold: F64, missing_goes_left: Bool, side: Side) -> Rang
     result.has(cell) == (@has(cell) and goes_left == (side == :left))
   }
 
+  // `min` and `max` are slower than these tests, since they have to look for NaN.
   may_be_missing = @may_be_missing and missing_goes_left == (side == :left)
   match side {
-    :left => Range { above: @above, up_to: min(@up_to, threshold), may_be_missing }
-    :right => Range { above: max(@above, threshold), up_to: @up_to, may_be_missing }
+    :left => {
+      up_to = if threshold < @up_to { threshold } else { @up_to }
+      Range { above: @above, up_to, may_be_missing }
+    }
+    :right => {
+      above = if threshold > @above { threshold } else { @above }
+      Range { above, up_to: @up_to, may_be_missing }
+    }
   }
 }
 
@@ -621,7 +628,7 @@ fn Walk.verify_crossing(self, at: Size, crossing: Crossing, edit region: List<Va
 
 // Checks that from `at`, no row of the region reaches a leaf that's lower than `before`.
 fn Walk.verify_floor(self, at: Size, before: F64, crossing: Crossing, edit region: List<Values>) {
-  proved require @fits(at, region) and before.is_finite()
+  proved require @fits(at, region) and before.is_finite() and @bounds[at].lowest < before
   decreases @tree.nodes.size - at
 
   claim if succeeds { identical(region, old region) }
@@ -639,9 +646,7 @@ fn Walk.verify_floor(self, at: Size, before: F64, crossing: Crossing, edit regio
       }
   }
 
-  proof stays_in_bounds(self, at)
   prove is_in(region, some_row_in(@features, region))
-  if before <= @bounds[at].lowest { return }
   match @tree.nodes[at] {
     :leaf(after) => fail Violation {
       tree: @number,
@@ -652,11 +657,10 @@ fn Walk.verify_floor(self, at: Size, before: F64, crossing: Crossing, edit regio
       after,
     }
     :split(split) => {
-      @visit_children(
-        split,
-        edit region,
-        (next, edit part) => @verify_floor(next, before, crossing, edit part),
-      )
+      @visit_children(split, edit region, (next, edit part) => {
+        proof stays_in_bounds(self, next)
+        if @bounds[next].lowest < before { @verify_floor(next, before, crossing, edit part) }
+      })
     }
   }
 }
