@@ -417,7 +417,8 @@ inline fn Walk.visit_children(
   }
 }
 
-fn visit_by_numbers(
+// This is inlined because the deepest tree leaves no room on the stack for a second call per level.
+inline fn visit_by_numbers(
   split: Split,
   edit region: List<Values>,
   visit: fn(Size, edit List<Values>) fails Violation,

@@ -9,7 +9,12 @@ rng = random.Random(1)
 gc.disable()  # Collecting would take longer than building the deepest trees does.
 
 # A tree is a leaf's value, or (feature, threshold, whether missing goes left, left, right).
-# A categorical split has a set in place of its threshold, as a Codes.
+# A categorical split has a set in place of its threshold, as a Codes. A split that takes zero as
+# missing has a Sparse.
+
+
+class Sparse(float):
+    """The threshold of a split that takes zero as missing."""
 
 
 class Codes(int):
@@ -57,7 +62,7 @@ def regions(shares, codes, last):
 def value(tree, row):
     while isinstance(tree, tuple):
         feature, threshold, missing_goes_left, left, right = tree
-        if row[feature] is None:
+        if row[feature] is None or (isinstance(threshold, Sparse) and row[feature] == 0):
             tree = left if missing_goes_left else right
         elif isinstance(threshold, Codes):
             tree = left if threshold >> row[feature] & 1 else right
@@ -74,6 +79,8 @@ def tree_lines(tree):
         if isinstance(node, tuple):
             parent[slot] = len(splits)
             splits.append([node[0], node[1], 10 if node[2] else 8, None, None])
+            if isinstance(node[1], Sparse):
+                splits[-1][2] -= 4
             if isinstance(node[1], Codes):
                 splits[-1][1:3] = len(boundaries) - 1, 9
                 words += node[1].words()
@@ -181,3 +188,37 @@ def code_chain(depth, last):
 expect_verdict("the deepest sets", [code_chain(131_070, (0, 0.0, True, 1.0, 0.0))], "refused: tree 0, split 131070,")
 expect_verdict("sets before a split", [(0, 0.0, True, code_chain(131_070, 2.0), 1.0)], "refused: tree 0, split 0,")
 expect_verdict("sets after a split", [(0, 0.0, True, 0.0, code_chain(131_070, -1.0))], "refused: tree 0, split 0,")
+
+
+def sparse(tree):
+    """Takes zero as missing at each split. A declared feature's zeros stay on their own side."""
+    if not isinstance(tree, tuple):
+        return tree
+    feature, threshold, missing_goes_left, left, right = tree
+    return (feature, Sparse(threshold), missing_goes_left or SIGNS[feature] != 0, sparse(left), sparse(right))
+
+
+trees = [sparse(grow(255, -1.0, 1.0)) for _ in range(20)] * 50
+expect_verdict("1,000 trees that take zero as missing", trees, "accepted: 1,000 trees")
+rows = [[0 if rng.random() < 0.5 else round(rng.random(), 4) for _ in range(WIDTH)] for _ in range(10_000)]
+rows += [[cell or None for cell in row] for row in rows]
+scores = json.loads(run("the same, and 20,000 rows", "serve", trees, json.dumps({"model": "m", "rows": rows})))["scores"]
+assert len(scores) == len(rows) and scores[:10_000] == scores[10_000:]
+for row, score in zip(rows[:200], scores):
+    assert score == sum(value(tree, row) for tree in trees)
+expect_verdict("131,072 leaves that take zero as missing", [sparse(grid)], "accepted")
+
+
+def zero_chain(depth, last):
+    """Sends zero on to the tree `last`, past the numbers on both sides of it."""
+    tree = last
+    for n in reversed(range(depth)):
+        tree = (20, Sparse(n + 0.5), False, 0.0, tree)
+    return tree
+
+
+# The check has to reach the bottom of these chains, too.
+from_zero = (0, Sparse(5), False, 0.0, 1.0)
+expect_verdict("the deepest zeros", [zero_chain(131_070, from_zero)], "refused: tree 0, split 131070,")
+expect_verdict("zeros before a split", [(0, 0.0, True, zero_chain(131_070, 2.0), 1.0)], "refused: tree 0, split 0,")
+expect_verdict("zeros after a split", [(0, 0.0, True, 0.0, zero_chain(131_070, -1.0))], "refused: tree 0, split 0,")
