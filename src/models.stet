@@ -318,6 +318,25 @@ pub proof fn missing_goes_the_default_way(model: Model, number: Size, at: Size, 
   }
 }
 
+// Zero goes the default way too, at just the splits that take it as missing, and any other number
+// goes by the threshold. The range is spelled out, so that this doesn't rest on `forest.is_zero`.
+pub proof fn only_zero_goes_as_missing(model: Model, number: Size, at: Size, row: [F64?]) {
+  require is_valid_row(row, model.forest.features.size)
+  require number < model.forest.trees.size and at < model.forest.trees[number].nodes.size
+
+  claim {
+    tree = model.forest.trees[number]
+    if tree.nodes[at] is :split(split)
+        and split.test is :at_most(threshold, missing_goes_left, zero_is_missing)
+        and row[split.feature] is some(value) {
+      is_zero = -1.0000000180025095e-35 <= value <= 1.0000000180025095e-35
+      goes_left = if zero_is_missing and is_zero { missing_goes_left } else { value <= threshold }
+      next = if goes_left { split.left } else { split.right }
+      identical(value_from(tree, at, cells_of(row)), value_from(tree, next, cells_of(row)))
+    }
+  }
+}
+
 // Whether there's a score for each row. If the library did its part, each is that row's own score
 // by the checked trees, whatever else is in the batch.
 pub spec fn Model.has_scored(self, rows: [List<F64?>], scores: [F64]) -> Bool {

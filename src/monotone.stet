@@ -206,6 +206,12 @@ fn Numbers.is_empty(self) -> Bool {
 
 spec fn Numbers.is_inhabited(self) -> Bool { not @is_empty() and @range.up_to <= F64.max_value() }
 
+spec fn Numbers.is_within(self, other: Numbers) -> Bool {
+  (@is_empty() or @is_inhabited()) and every cell: F64 {
+    if @has(cell) { other.has(cell) }
+  }
+}
+
 spec fn Numbers.example(self) -> F64 {
   claim if @is_inhabited() { @has(result) }
 
@@ -552,6 +558,36 @@ fn Walk.verify_move(
   side: Side,
   edit region: List<Values>,
 ) {
+  proved require @fits(at, region) and identical(@tree.nodes[at], :split(split))
+  proved require split.test is :at_most(_, _, _)
+  proved require start.is_within(region[split.feature].numbers)
+    and end.is_within(region[split.feature].numbers)
+
+  claim if succeeds { identical(region, old region) }
+  claim if succeeds {
+    every row: List<F64>, moved: List<F64> {
+      if is_in(old region, row)
+          and differs_only_in(row, moved, split.feature)
+          and start.has(row[split.feature])
+          and end.has(moved[split.feature]) {
+        value_from(@tree, child(split, side.opposite()), row)
+          <= value_from(@tree, child(split, side), moved)
+      }
+    }
+  }
+
+  claim if fails Violation(found) {
+    found.is_at(@number, at, split.feature, move) and any row: List<F64>, moved: List<F64> {
+      is_in(old region, row)
+        and is_in(old region, moved)
+        and differs_only_in(row, moved, split.feature)
+        and start.has(row[split.feature])
+        and end.has(moved[split.feature])
+        and identical(value_from(@tree, child(split, side.opposite()), row), found.before)
+        and identical(value_from(@tree, child(split, side), moved), found.after)
+    }
+  }
+
   if start.is_empty() or end.is_empty() { return }
   numbers = replace(edit region[split.feature].numbers, start)
   crossing = Crossing {
