@@ -29,12 +29,34 @@ library scores a model wrongly as it's loaded.
 ## Models
 A model is a text file from LightGBM's `save_model`, in version v3 or v4, and its
 `monotone_constraints` are the ones that are checked. The score is the raw sum of the leaves, with no
-sigmoid or other transform. `zero_as_missing`, linear leaves, random forests and models with several
-outputs are refused.
+sigmoid or other transform. Linear leaves, random forests and models with several outputs are
+refused.
 
 On one core, 1,000 trees of 255 leaves are checked in 0.3 s, and score 20,000 to 30,000 rows a second.
 At worst, a tree's check takes time in proportion to the square of its leaves. A contrived tree of
 131,072 leaves took 40 s.
+
+## Zero as missing
+A model that was trained with `zero_as_missing` needs no option, and callers send their zeros as they
+are. At a split whose `decision_type` is 4 or 6, zero goes the way that `null` does: right for 4, and
+left for 6. Zero is any value from -1.0000000180025095e-35 to 1.0000000180025095e-35, both included.
+At every other split, 0 is an ordinary number or a code.
+
+    $ echo '{"model":"examples/sparse.txt","rows":[[40000,0,0],[40000,null,null],[40000,1,1]]}' | out/scorer serve examples/sparse.txt
+    {"scores":[612,612,621]}
+
+**The constraints still cover zero.** If a split on an increasing income sends zero right, with the
+incomes above 50,000, then a row can score less for an income of 1 than for 0. Such a model is refused,
+even if the trainer was given the constraint:
+
+    refused: tree 0, split 0, feature 0 (income): raising it from zero can lower the tree's output from 8 to 2
+
+Negative values count too, even for a feature that never has any. A split can't cause such a fall if
+its feature has no constraint, or if it sends every zero the way that its threshold would. To avoid
+these refusals, train without `zero_as_missing`, with NaN where nothing was reported, and send `null`
+there.
+
+These models score about as fast as others. Trees that are hard to check took about 1.6 times as long.
 
 ## Categories
 A feature is categorical if a categorical split uses it, or its `feature_infos` entry is integers
@@ -80,12 +102,12 @@ been decoded. They end before the answer is written. Nothing is proved about the
   monotone, and that check ends.
 - In an accepted model, no row scores less when one declared feature moves in its declared direction.
   That holds for all finite values and all categories, whichever other features are missing, and
-  despite rounding.
+  despite rounding. It includes a zero that a split takes as missing.
 - A refusal for a fall is real. There are two rows that differ only in the named feature,
   part at the named split of the named tree, and reach the two outputs that it gives. Moving that
-  feature in its declared direction lowers the output. Putting that into words is only tested. In
-  the proof, a category is any number or missing. That codes and `null` alone can show the fall is
-  only tested.
+  feature in its declared direction lowers the output, and that move is across the threshold, to
+  zero or from zero, as the refusal says. Putting that into words is only tested. In the proof, a
+  category is any number or missing. That codes and `null` alone can show the fall is only tested.
 - Every split of an accepted model is on a feature within its declared width. That rests on the
   run-time check below.
 
@@ -111,7 +133,8 @@ been decoded. They end before the answer is written. Nothing is proved about the
 the leaves that it reaches in the reported trees (`scored_by` in src/library.stet):
 - Each served score is the one that the named model's checked trees give that row alone. So served
   scores keep the constraints, don't depend on the rest of the batch, and follow a split's default
-  direction where its feature is missing.
+  direction where its feature is missing. A zero follows it too at the splits that take zero as
+  missing, and goes by the threshold at other numeric splits.
 
 The assumption is tested, and is tried on each model as it loads. It isn't checked for each served
 row, since that made serving nearly four times as slow.
@@ -125,15 +148,17 @@ row, since that made serving nearly four times as slow.
 
 **Only tested:**
 - That the library reads a file rightly, overlooks none of its constraints, and refuses a malformed or
-  unsupported one. Damage that leaves a valid model, such as a changed digit, isn't noticed.
+  unsupported one. That includes which splits take zero as missing. Damage that leaves a valid model,
+  such as a changed digit, isn't noticed.
 - That it scores by the trees that it read. Scores are compared with a plain walk, in batches and row
-  by row, with missing features, with values on and beside the thresholds, and with codes in and
-  outside the sets.
+  by row, with missing features, with values on and beside the thresholds and the ends of the range of
+  zeros, and with codes in and outside the sets.
 - Which features the file makes categorical, which cells are numbers or codes, and which spellings
   are the same label. That a line of labels is refused when it's malformed, and only then.
 - That the models and their labels survive a crash of the library, even if their files have since
   changed, and that the server goes on after a batch or a file on which every try crashes. NOTES.md
   has the one moment of start-up at which a crash ends the program.
+- That the deepest trees can be checked without running out of stack.
 - Keeping each model under its own file's name, reading requests, and writing verdicts and answers.
 
 Some test models imitate the trainer's files, with its numbering, fields and odd thresholds. But all
