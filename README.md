@@ -96,18 +96,23 @@ a set. A batch takes about 20 times its own size in memory, against 10 for a num
 The proofs begin with the trees that the library reports for a file, and with a request once it has
 been decoded. They end before the answer is written. Nothing is proved about the Rust.
 
+There's one gap in between. For a model that has a categorical feature, it's only tested that each
+number and code reaches the trees with the value that was sent. What's proved of that model's served
+scores rests on this.
+
 **Proved of those trees:**
 - A categorical feature that has a constraint or a numeric split is always found, and the lowest one
-  is named. If there's none, they pass the check of the constraints exactly when each tree is
-  monotone, and that check ends.
+  is named.
+- Otherwise, a model passes the check of its constraints exactly when each tree keeps them by itself.
+  That check always ends.
 - In an accepted model, no row scores less when one declared feature moves in its declared direction.
   That holds for all finite values and all categories, whichever other features are missing, and
-  despite rounding. It includes a zero that a split takes as missing.
-- A refusal for a fall is real. There are two rows that differ only in the named feature,
-  part at the named split of the named tree, and reach the two outputs that it gives. Moving that
-  feature in its declared direction lowers the output, and that move is across the threshold, to
-  zero or from zero, as the refusal says. Putting that into words is only tested. In the proof, a
-  category is any number or missing. That codes and `null` alone can show the fall is only tested.
+  despite rounding. It includes a zero that a split takes as missing. It doesn't cover a change to or
+  from `null`, so filling in a missing value can lower a score.
+- A refusal for a fall is real. For some row, moving the named feature in its declared direction
+  changes the way that it goes at the named split, and lowers that tree's output as the refusal says.
+  The kind of move is right too: across the threshold, to zero or from zero. It's only tested that
+  the wording is right, and that the row's categories are ones that a caller could send.
 - Every split of an accepted model is on a feature within its declared width. That rests on the
   run-time check below.
 
@@ -120,12 +125,11 @@ been decoded. They end before the answer is written. Nothing is proved about the
 
 **Proved of serving:**
 - Only an accepted model is asked for scores, and the library is asked about the very ensemble whose
-  trees were checked. After a crash, the library rebuilds that ensemble from the same bytes, and it
-  isn't checked or tried again.
+  trees were checked.
 - A batch's rows are refused exactly when one has the wrong width or a cell that its feature doesn't
-  take. The first bad row is blamed, for its width or else its lowest bad feature. Otherwise an
-  accepted model gives a score for each row, unless scoring ends in "the tree library failed". That
-  only happens if every try at the batch was stopped, or the library gave an answer with no scores.
+  take. The first bad row is blamed, for its width or else its lowest bad feature.
+- Any other batch for an accepted model gets a score for each row, or "the tree library failed". That
+  error only comes if every try at the batch was stopped, or the library answered with no scores.
   What stops a try isn't proved. A crash or a failed check does, and so does reaching the scorer's own
   memory limit.
 
@@ -148,16 +152,19 @@ row, since that made serving nearly four times as slow.
 
 **Only tested:**
 - That the library reads a file rightly, overlooks none of its constraints, and refuses a malformed or
-  unsupported one. That includes which splits take zero as missing. Damage that leaves a valid model,
-  such as a changed digit, isn't noticed.
+  unsupported one. That includes each split's default direction, and which splits take zero as missing.
+  Damage that leaves a valid model, such as a changed digit, isn't noticed. Nor is a file that's cut
+  short between its trees and its labels. It's served by code, so a label that's a whole number is
+  scored as another category.
 - That it scores by the trees that it read. Scores are compared with a plain walk, in batches and row
   by row, with missing features, with values on and beside the thresholds and the ends of the range of
   zeros, and with codes in and outside the sets.
 - Which features the file makes categorical, which cells are numbers or codes, and which spellings
   are the same label. That a line of labels is refused when it's malformed, and only then.
 - That the models and their labels survive a crash of the library, even if their files have since
-  changed, and that the server goes on after a batch or a file on which every try crashes. NOTES.md
-  has the one moment of start-up at which a crash ends the program.
+  changed, and that the server goes on after a batch or a file on which every try crashes. The
+  library rebuilds each model from the same bytes, and it isn't checked or tried again. NOTES.md has
+  the one moment of start-up at which a crash ends the program.
 - That the deepest trees can be checked without running out of stack.
 - Keeping each model under its own file's name, reading requests, and writing verdicts and answers.
 
