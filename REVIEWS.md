@@ -64,3 +64,74 @@ README.md or NOTES.md allows each of these. I saw each one happen, and each coul
   growth in memory. The server does keep each refused file's bytes: 1.4 GB for 100 files of 14 MB.
 
 No file from LightGBM itself was to hand, so none has been tried yet.
+
+## 2027-01-07, a second review, of 52d922c
+
+The bug above is still there. This review looked where that one didn't, and found two more.
+
+### Bug 1: after a new release is built in place, the next crash loses the models for good
+
+1. Run `stet release -o out/scorer`, as README.md says, and start `out/scorer serve examples/credit.txt`.
+2. Leave it running, and use the same command to release a version whose Rust differs. I used bf064f6.
+   The server still answers `[[30000,0,22]]` with `{"scores":[567.5]}`.
+3. Kill the library's process once, as test/crash.py does, and send that row again.
+
+It got `{"error":"the tree library failed"}`, and so did each of 60 requests over the next minute. The
+server stayed up, so nothing that watches for an exit would restart it, and it exited with 0 when its
+input ended. Moving or deleting out/ in step 2 does the same. Copying the same build over it doesn't.
+
+**The right answer** is 567.5. Rule 6 of NOTES.md says that the models survive a crash, with one
+exception, at start-up. Nothing warns against building while a server runs, and the failure only comes
+with the next crash, which may be days later.
+
+### Bug 2: a wide model with a large category code takes minutes to load
+
+    $ cat wide.py
+    import sys
+    width, code = int(sys.argv[1]), 20270107
+    print("tree\nversion=v4\nnum_class=1\nnum_tree_per_iteration=1")
+    print(f"max_feature_idx={width - 1}\nfeature_names=" + " ".join(f"f{n}" for n in range(width)))
+    print("Tree=0\nnum_leaves=2\nnum_cat=1\nsplit_feature=0\nthreshold=0\ndecision_type=1")
+    print(f"left_child=-1\nright_child=-2\nleaf_value=1 2\ncat_boundaries=0 {code // 32 + 1}")
+    print("cat_threshold=" + "0 " * (code // 32) + f"{1 << code % 32}\nend of trees")
+    $ python3 wide.py 1000 > m; time tmp/main check m
+
+This file is 1.3 MB, with one split and no constraints. It's accepted after **269 s**, and a release is
+no quicker. With 100 features it takes 26 s, and with 1 it takes 0.4 s.
+
+A likelier model does it too: 20 trees of 31 leaves, with a tenth of their splits on a feature of 40
+codes from 40,000,000 up, as branch or product numbers might be. That took 4 s with 20 features, and
+**160 s** with the same trees and 2,000 features. With codes from 1,000,000 up, it was 0.1 s and 4 s.
+
+**The right answer** is the same verdict in seconds. README.md says that the time grows with the highest
+code, but here it's multiplied by the number of features, even those that no split uses. `serve` answers
+for none of its models until all are loaded.
+
+### For the owner to decide
+I saw each of these happen. The numbers go on from the list above.
+
+8. **Should one large batch be able to take this much memory?** README.md says about 10 times its size,
+   or 20 with categories. Rows of zeros, like the ticket's sparse data, take twice that. A request of
+   101 MB took 1.9 GB with the library's share, and 4.7 GB for a model with one categorical feature.
+   With `STET_MEMORY` at 1 GB, the second still took 3.9 GB, and was then answered with
+   `the tree library failed`.
+9. **Should the server outlive the helper that starts the library?** That's the second process named
+   `scorer`, between the server and the library. After `kill -9` of it, the next request ended the
+   server with 101 and got no answer. It took no notice of six other signals.
+
+### Tried, with nothing wrong
+- 259,032 spellings of numbers on, beside and halfway past random thresholds of every size, for a numeric
+  and a categorical model. Each reached the right leaf, and its score was printed exactly. 60,000
+  spellings of codes and of labels, such as `1.50E+001`, agreed with exact fractions.
+- 120,000 damaged copies of the examples. None caused a crash, and each got the same verdict as before
+  the ticket (bf064f6), unless that was the refusal of zero as missing. An ordinary model of 1,000 trees
+  got the same scores as then, about as fast.
+- 5,099 crashes of the library at random moments, by four signals, while six models served 7,188
+  batches. 114 got `the tree library failed`, and all the others got the right scores.
+- 32 of the deepest trees in a release, leaning left or right, with each kind of split and all three
+  mixed. 1,000 trees on three features of 2,000 categories (1.6 s). A batch of 270 million cells.
+- 20,000 models in one server, odd file names, and models read from pipes. Pauses of over three minutes
+  inside a model's file, inside a request, and before an answer was read. A non-blocking socket as both
+  streams.
+- Odd feature names. A file is refused if a name has a tab inside it, or if a Latin-1 byte is in its
+  parameters. I couldn't check whether LightGBM writes either.
