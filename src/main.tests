@@ -672,3 +672,48 @@ test "no served score falls as an increasing feature rises through zero" (seed: 
     }
   })
 }
+
+// The start of a file, up to and including `end`.
+fn cut_after(file: Str, end: Str) -> Text { file.cut_text(end).0 + end }
+
+test "a categorical model that's cut short after its trees is refused, before any other fault"
+    with scenarios {
+  file = each(
+    cut_after(premium, "feature_importances:\nregi"),
+    cut_after(premium, "basic]\n\n"),
+    cut_after(premium, "pandas_catego"),
+    cut_after(premium, "pandas_categorical"),
+    cut_after(premium.replace("100 180", "180 100"), "end of pa"),
+    cut_after(premium.replace("=0 1 0 0", "=1 1 0 0"), "end of pa"),
+  )
+
+  with_tool(() => {
+    expect verdict_on(file) == "m: refused: the file is cut short after its trees\n"
+  })
+}
+
+test "a cut copy of a model isn't served beside the whole one" with scenarios {
+  rows: List<List<F64?>> = [[none, 0.0, 1.0, none], [none, 0.0, 20.0, none]]
+  with_tool(() => {
+    scenarios.write_file("whole", premium)
+    scenarios.write_file("cut", cut_after(premium, "basic]\n\n"))
+    input = request_for("whole", rows) + request_for("cut", rows)
+    result = run_command("serve whole cut", input)
+    expect result.exit_code == 0
+      and result.stdout.lines() == [
+        `{"scores":[207,300.5]}`,
+        `{"error":"cut was refused: the file is cut short after its trees"}`,
+      ]
+  })
+}
+
+test "a file may end with its trees or its parameters, and a numeric one anywhere after its trees"
+    with scenarios {
+  by_code = "m: accepted: 2 trees; increasing: claims; nothing decreasing; categorical by code: region, group, garage\n"
+  with_tool(() => {
+    expect verdict_on(cut_after(premium, "end of trees")) == by_code
+    expect verdict_on(cut_after(premium, "end of parameters\n\n").replace("\n", "\r\n")) == by_code
+    expect verdict_on(cut_after(credit, "1,-1,0]\nend of"))
+      == credit_verdict.replace("credit.txt", "m")
+  })
+}
