@@ -138,3 +138,36 @@ test "a reader who does what a refusal says can see the fall that it gives" (see
     }
   }
 }
+
+// A trainer's file whose last feature is categorical, and has labels that could be taken for codes.
+fn labeled_file(constraints: [Int]) -> Text {
+  trainer.Model { constraints: constraints + [0], trees: [] }.file()
+    .replace("[-2000:1.0000000000000001e+300]\n", "0:1\n")
+    .replace("pandas_categorical:null", "pandas_categorical:[[1, 0]]")
+}
+
+// Returns what the last feature's cells have to be, or else why the file is refused.
+fn outcome_of(file: Str) -> Text {
+  model = Model.load(file) catch Refusal(refusal) { return refusal.reason }
+  "by {model.columns[model.columns.size - 1].noun()}"
+}
+
+test "wherever a file with labels is cut, it's only served by code if the cut can't be seen" {
+  signs = [-1, 0, 1]
+  line_end = each("\n", "\r\n")
+  file = labeled_file([each(signs), each(signs)]).replace("\n", line_end)
+  for size in 0..=file.size {
+    kept = file.first_bytes(size)
+    last_line = kept.split_text(line_end).filter(line => not line.is_empty()).last() else ""
+    outcome = outcome_of(kept)
+    if last_line is "end of trees" | "end of parameters" {
+      expect outcome == "by code"
+    } else if kept.contains("[[1, 0]]") {
+      expect outcome == "by label"
+    } else if kept.contains("end of trees{line_end}") and not kept.contains("pandas_categorical:") {
+      expect outcome == "the file is cut short after its trees"
+    } else {
+      expect not outcome.starts_with("by ")
+    }
+  }
+}
