@@ -26,6 +26,7 @@
    `pandas_categorical:` line, and isn't slowed by the support for them.
 9. At a split that takes zero as missing, zero goes the same way as `null`, alone or in a batch.
 10. A model with no such split isn't affected or slowed by the support for them.
+11. A file that visibly stops part of the way through never has its labels scored as codes.
 
 ## Other rules
 - Models are in LightGBM's text format.
@@ -80,6 +81,8 @@
   either is named, for its constraint if it has both. That's checked first, then labels, then falls.
 - A `pandas_categorical:` line counts anywhere below the header. It has to be the only one, and to hold
   null or lists of distinct strings, numbers or booleans, even if the lists won't be used.
+- A file that's cut short after its trees is refused for that before anything else, unless it isn't
+  UTF-8, or its header or a tree is malformed. A line of spaces counts as its last line.
 - With one list for each categorical feature, the model is served by label, and otherwise by code.
   By label, it's refused if a split's set holds a code that has no label.
 - By label, a cell is null or one of its feature's labels. Case matters, and 20 equals 20.0 but not

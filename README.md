@@ -76,7 +76,13 @@ A wrong cell fails its batch, as in `row 0, feature 0 (region): not a label`.
 A model is served by label if its `pandas_categorical:` line has exactly one list for each categorical
 feature. The lists go with those features in order, and a label's code is its position.
 
-**That pairing has limits, since the line names no features.** The trainer writes a list for each
+Labels come last in a file, so a copy that's cut short can lose them. If a model has a categorical
+feature and no `pandas_categorical:` line, its last nonempty line has to be `end of trees` or
+`end of parameters`. Otherwise it's refused with `the file is cut short after its trees`. **A cut
+exactly at one of those lines can't be noticed.** That model is served by code, and a label that's a
+whole number is scored as another category. So check that the verdict says `by label` if you expect it.
+
+**The pairing has limits, since the line names no features.** The trainer writes a list for each
 pandas `category` column, and those needn't be the model's categorical features:
 - A column of plain integers that was named in `categorical_feature` has no list.
 - A `category` column has a list even if it was trained as a number, as an ordered one is by default,
@@ -153,9 +159,8 @@ row, since that made serving nearly four times as slow.
 **Only tested:**
 - That the library reads a file rightly, overlooks none of its constraints, and refuses a malformed or
   unsupported one. That includes each split's default direction, and which splits take zero as missing.
-  Damage that leaves a valid model, such as a changed digit, isn't noticed. Nor is a file that's cut
-  short between its trees and its labels. It's served by code, so a label that's a whole number is
-  scored as another category.
+  Damage that leaves a valid model, such as a changed digit, isn't noticed.
+- That a file with labels is never served by code for being cut short, except at the two lines above.
 - That it scores by the trees that it read. Scores are compared with a plain walk, in batches and row
   by row, with missing features, with values on and beside the thresholds and the ends of the range of
   zeros, and with codes in and outside the sets.

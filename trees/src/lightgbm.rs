@@ -34,23 +34,27 @@ pub fn parse(file: &[u8]) -> Result<Ensemble, String> {
     // The header and each tree make one section, whose first line is its title.
     let sections: Vec<&[&str]> = body.chunk_by(|_, next| !next.starts_with("Tree=")).collect();
     let header = Fields::new(&sections[0][1..])?;
-    let features = parse_header(&header, sections.len() - 1)?;
+    let mut features = parse_header(&header, sections.len() - 1)?;
+    let trees = parse_trees(&sections[1..], features.len());
+    if let Ok(trees) = &trees {
+        mark_categorical(&mut features, trees);
+    }
+    let has_categories = features.iter().any(|feature| feature.is_categorical);
+    let labels = lines.iter().filter_map(|line| line.trim().strip_prefix("pandas_categorical:"));
+    let label_lines: Vec<String> = labels.map(String::from).collect();
+
+    // A cut comes before the other faults, since half of a parameter can look like one of them.
+    if has_categories && label_lines.is_empty() {
+        check_not_cut_short(trailer)?;
+    }
     check_no_stray_constraints(&lines[sections[0].len()..])?;
     check_training_constraints(trailer, &features)?;
 
-    let mut trees = Vec::new();
-    for (number, section) in sections[1..].iter().enumerate() {
-        if section[0] != format!("Tree={number}") {
-            return Err(format!("expected Tree={number}, but found {}", section[0]));
-        }
-        let tree = parse_tree(&section[1..], features.len());
-        trees.push(tree.map_err(|why| format!("tree {number}: {why}"))?);
+    // A model that has no categorical feature isn't refused for the fields that describe them.
+    let mut ensemble = Ensemble { features, trees: trees?, label_lines };
+    if has_categories {
+        read_categories(&mut ensemble, &header, &sections[1..])?;
     }
-
-    let labels = lines.iter().filter_map(|line| line.trim().strip_prefix("pandas_categorical:"));
-    let mut ensemble =
-        Ensemble { features, trees, label_lines: labels.map(String::from).collect() };
-    read_categories(&mut ensemble, &header, &sections[1..])?;
     if !ensemble.score_bound().is_finite() {
         return Err("the leaves are so large that a score could overflow".into());
     }
@@ -139,6 +143,14 @@ impl FromStr for Constraint {
     }
 }
 
+/// Labels come last, so a file that stops partway may have lost them, and would be served by code.
+fn check_not_cut_short(trailer: &[&str]) -> Result<(), String> {
+    if !matches!(trailer.last(), Some(&("end of trees" | "end of parameters"))) {
+        return Err("the file is cut short after its trees".into());
+    }
+    Ok(())
+}
+
 /// Unknown lines below the header are skipped, so constraints among them would go unchecked.
 fn check_no_stray_constraints(below_header: &[&str]) -> Result<(), String> {
     let mut names = below_header.iter().filter_map(|line| Some(line.split_once('=')?.0));
@@ -161,6 +173,18 @@ fn check_training_constraints(trailer: &[&str], features: &[Feature]) -> Result<
         }
     }
     Ok(())
+}
+
+fn parse_trees(sections: &[&[&str]], width: usize) -> Result<Vec<Tree>, String> {
+    let mut trees = Vec::new();
+    for (number, section) in sections.iter().enumerate() {
+        if section[0] != format!("Tree={number}") {
+            return Err(format!("expected Tree={number}, but found {}", section[0]));
+        }
+        let tree = parse_tree(&section[1..], width);
+        trees.push(tree.map_err(|why| format!("tree {number}: {why}"))?);
+    }
+    Ok(trees)
 }
 
 fn parse_tree(lines: &[&str], width: usize) -> Result<Tree, String> {
@@ -237,20 +261,20 @@ fn parse_test(decision_type: u8, threshold: f64) -> Result<Test, String> {
     }
 }
 
-/// Marks the features that categorical splits use, and reads each tree's sets. A model that has no
-/// categorical feature isn't refused for what's in the fields that describe them.
+/// Marks the features that categorical splits use.
+fn mark_categorical(features: &mut [Feature], trees: &[Tree]) {
+    for split in trees.iter().flat_map(|tree| &tree.splits) {
+        features[split.feature].is_categorical |= matches!(split.test, Test::InSet(_));
+    }
+}
+
+/// Reads each tree's sets.
 fn read_categories(
     ensemble: &mut Ensemble,
     header: &Fields,
     tree_sections: &[&[&str]],
 ) -> Result<(), String> {
     let Ensemble { features, trees, .. } = ensemble;
-    for split in trees.iter().flat_map(|tree| &tree.splits) {
-        features[split.feature].is_categorical |= matches!(split.test, Test::InSet(_));
-    }
-    if !features.iter().any(|feature| feature.is_categorical) {
-        return Ok(());
-    }
 
     // A lost entry would shift the rest, and give one feature another's labels.
     if header.get("feature_infos").is_some() {
