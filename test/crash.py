@@ -1,6 +1,7 @@
 #!/usr/bin/env python3
 """Crashes the tree library under the built server, and checks that every score stays the same."""
 import json, os, pathlib, select, shutil, signal, subprocess, time
+from processes import library_of
 
 EXAMPLES = pathlib.Path(__file__).resolve().parent.parent / "examples"
 ROWS = [[30000, 0, 22], [95000, None, 40]]
@@ -8,13 +9,6 @@ SCORES = {"credit.txt": [567.5, 661.25], "other.txt": [487.5, 661.25], "slow.txt
 LABELED_ROWS = [["north", 0, 10, True], ["Zürich", 2, 1, False], ["south", 0, 20, None]]
 SCORES["premium.txt"] = [103, 187, 300.5]
 signal.alarm(120)
-
-
-def library_of(pid):
-    """The library's process is the last in the chain of the server's descendants."""
-    lists = pathlib.Path(f"/proc/{pid}/task").glob("*/children")
-    children = [int(child) for path in lists for child in path.read_text().split()]
-    return library_of(children[0]) if children else pid
 
 
 def signal_library(kind):
