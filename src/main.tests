@@ -717,3 +717,62 @@ test "a file may end with its trees or its parameters, and a numeric one anywher
       == credit_verdict.replace("credit.txt", "m")
   })
 }
+
+port Health {
+  is_down_for_call() -> Bool
+}
+
+// It starts after some calls, and lasts for `length` more, or else for good.
+shared type Outage { start: Size, length: Size?, calls: Size = 0 }
+
+Outage is Health {
+  fn is_down_for_call(edit self) -> Bool {
+    @calls += 1
+    @calls > @start and not (@length is some(length) and @calls > @start + length)
+  }
+}
+
+// The real library, except that `predict` crashes during an outage, and on an age of 666.
+type FailingLibrary {}
+
+FailingLibrary is Library {
+  fn open(self, file: [u8]) -> Library.open { Ensemble.open(file) }
+  fn forest(self, ensemble: Ensemble) -> Library.forest { ensemble.forest() }
+
+  fn predict(self, ensemble: Ensemble, cells: [F64], row_count: Size) -> Library.predict {
+    if Health.is_down_for_call() or cells.has(666.0) { panic("crashed") }
+    ensemble.predict(cells, row_count)
+  }
+}
+
+test "however the library fails, a server stays up exactly if it gets its models back" (seed: u32)
+    with scenarios {
+  sim.allow_panics(100)
+  var rng = random.new(seed)
+
+  // The first call is for the trial rows, and each batch makes at least one more.
+  crashes = List.filled_by(6, _ => rng.chance(0.25))
+  start = 1 + rng.below(crashes.size)
+  length: Size? = each(none, some(rng.below(15)))
+  input = crashes
+    .map(is_bad => request_for("credit.txt", [[30000.0, 0.0, if is_bad { 666.0 } else { 22.0 }]]))
+    .join("")
+  failed = `{"error":"the tree library failed"}`
+  expected = crashes.map(is_bad => if is_bad { failed } else { `{"scores":[567.5]}` })
+  with Health = Outage { start, length }, Library = FailingLibrary {} {
+    with_tool(() => {
+      result = run_command("serve credit.txt", input)
+      answers = result.stdout.lines()
+      spoiled = List.filled_by(answers.size, at => at).filter(at => answers[at] != expected[at])
+
+      // An outage costs one batch at most, and no batch gets a wrong score.
+      expect spoiled.size <= 1 and spoiled.all(at => answers[at] == failed)
+      if length is none {
+        expect result.exit_code == 2 and answers.last() == failed
+        expect result.stderr.contains("\nscorer: credit.txt is lost: ")
+      } else {
+        expect result.exit_code == 0 and answers.size == crashes.size
+      }
+    })
+  }
+}
