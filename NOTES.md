@@ -17,9 +17,13 @@
 4. A missing feature always follows its split's default direction. At a categorical split, that's
    to the right.
 5. Every split that the server reads refers to a feature within the model's declared width.
-6. When the library crashes, the loaded models survive, and score just as they did before. The one
-   exception is a crash in the call at start-up that hands over a file's bytes for good, which may
-   end the program with 101 before it has served anything.
+6. When the library crashes, the loaded models survive, and score just as they did before. A server
+   that has lost one for good doesn't stay up. These are the limits:
+   - If it can't get its own library back, as when its folder was replaced, moved or deleted, it
+     answers that batch with the error, says why on standard error, and exits with 2.
+   - Killing the helper process that starts the library may end the server with 101.
+   - A crash in the call at start-up that hands over a file's bytes for good may end the program
+     with 101 before it has served anything.
 7. A label is scored only as its own code in its own feature's list, alone, in a batch or after a
    crash. An unknown label is never scored.
 8. A model with no categorical feature isn't affected by its sets, its `feature_infos` or its
@@ -56,8 +60,10 @@
 - Before a model is accepted, the library scores 32 trial rows. If any score differs from the checked
   trees', the program says so and exits with 2, since no score of that library can be trusted.
 - A call that the library crashes on, or whose answer fails the checks that every answer gets, is
-  tried 5 times in all. Then that batch gets an error, or that model isn't loaded, and the program
-  goes on.
+  tried 5 times in all. Then that batch gets an error, or that model isn't loaded.
+- After that error is sent, the batch's model is tried on an empty batch, up to 15 times over about a
+  second. If one try works, the server goes on. If none does, the model counts as lost, even if others
+  still work. A server that's sent no batch doesn't notice a loss.
 
 ### Zero as missing
 - A split whose `decision_type` is 4 or 6 is numeric, and takes zero as missing. Zero and `null` go

@@ -23,8 +23,23 @@ given, and `null` is a missing feature.
 A model that the library keeps crashing on gets the verdict `not loaded`, and the others carry on.
 
 If `check` doesn't accept every model, or `serve` accepts none, the exit code is 2 if any was not
-loaded, and otherwise 1. It's also 2 if the command line is wrong, reading or writing fails, or the
-library scores a model wrongly as it's loaded.
+loaded, and otherwise 1. It's also 2 if the command line is wrong, reading or writing fails, the
+library scores a model wrongly as it's loaded, or the server loses a model for good.
+
+## Crashes and upgrades
+If the library crashes, it's started again, and the loaded models score as before. A batch that keeps
+crashing it gets `the tree library failed`, and fails alone. There are two limits, so run the server
+under something that restarts it:
+- **The library is started again from the folder that holds the program,** such as out/. If
+  that has since been moved, deleted or given a release with a different library, the server goes on
+  only until the library next crashes. Then it answers that batch with the error, says why on standard
+  error, and exits with 2.
+- Killing the helper that starts the library may end the server with 101, and no answer. That's the
+  second process named `scorer`.
+
+**To upgrade safely, give each release a folder of its own,** as in `stet release -o out/v2/scorer`.
+Stop the old server, start the new one from there, and only then remove the old folder. You can start
+servers through a link to the current folder, and change that link while they run.
 
 ## Models
 A model is a text file from LightGBM's `save_model`, in version v3 or v4, and its
@@ -170,6 +185,7 @@ row, since that made serving nearly four times as slow.
   changed, and that the server goes on after a batch or a file on which every try crashes. The
   library rebuilds each model from the same bytes, and it isn't checked or tried again. NOTES.md has
   the one moment of start-up at which a crash ends the program.
+- That a server exits with 2 if it can't get a model back, and stays up if it can.
 - That the deepest trees can be checked without running out of stack.
 - Keeping each model under its own file's name, reading requests, and writing verdicts and answers.
 

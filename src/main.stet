@@ -6,6 +6,7 @@
 import cli
 import io
 import printf
+import system
 import ./library { Library }
 import ./models { LibraryDown, Model, Refusal, Verdict, WrongScores }
 import ./requests
@@ -82,8 +83,17 @@ fn serve(files: [cli.File]) -> u8 {
     return io.report(exit_code, "scorer: there's no model to serve")
   }
 
-  io.each_stdin_line(line => io.write_stdout(requests.answer(verdicts, line) + "\n"))
+  io.each_stdin_line(
+    line => requests.answer(verdicts, line, answer => io.write_stdout(answer + "\n"))
+  )
   0
+}
+
+fn explain(lost: requests.Lost) -> LogLine {
+  system.unquoted_line(
+    "{lost.model} is lost: the tree library can't be started again with it. "
+      + "The program's folder may have been replaced, moved or deleted."
+  )
 }
 
 fn main() -> u8 {
@@ -96,6 +106,7 @@ fn main() -> u8 {
   } catch e {
     match e {
       Trouble(trouble) => io.report(2, "scorer: {trouble.message}")
+      requests.Lost(lost) => io.report(2, "scorer: {explain(lost)}")
       io.Error(reason) => io.report(2, "scorer: {reason}")
     }
   }

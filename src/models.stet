@@ -367,6 +367,19 @@ pub fn Model.score(self, rows: [List<F64?>]) -> List<F64> {
   })
 }
 
+// Whether the library keeps failing even on an empty batch, so that no caller's rows are to blame.
+// After a crash it's started again from the program's folder, which may no longer hold it. The
+// pauses let a brief trouble pass.
+pub fn Model.is_lost(self) -> Bool {
+  for pause in [0s, 100ms, 1s] {
+    _ = tasks.sleep(pause)
+    _ = @score([]) catch _ { continue }
+    return false
+  }
+
+  true
+}
+
 // Lays rows end to end for the library. One of the wrong width would shift all those after it.
 fn flatten(rows: [List<F64?>], width: Size) -> List<F64> {
   claim succeeds == are_rows(rows, width)

@@ -12,14 +12,29 @@ type Answer = scores(List<F64>) | error(Text)
 
 Answer is Json
 
-pub fn answer(verdicts: Map<Text, Verdict>, line: [u8]) -> Text {
-  json.encode(respond(verdicts, line))
+// The library failed on a batch for this model.
+data Unscored { model: Text }
+
+// The library can't score anything by this model any more.
+pub data Lost { model: Text }
+
+// Sends one answer. If the library failed on the batch, it then finds out whether the model is
+// Lost.
+pub fn answer<E>(verdicts: Map<Text, Verdict>, line: [u8], send: fn(Text) fails E) {
+  response = respond(verdicts, line) catch unscored {
+    send(json.encode(Answer.error("the tree library failed")))
+    :accepted(model) = verdicts[unscored.model] else panic("only an accepted model is scored")
+    if model.is_lost() { fail Lost { model: unscored.model } }
+    return
+  }
+
+  send(json.encode(response))
 }
 
 // Floats are read several times faster than Cells, and are all that a numeric model needs.
 fn respond(verdicts: Map<Text, Verdict>, line: [u8]) -> Answer {
   // Scores are for the rows that were sent, and come from the accepted model that was named.
-  claim if result is :scores(scores) {
+  claim if succeeds and result is :scores(scores) {
     (json.decode_strict<Request<F64>>(line) returns floats
         and verdicts.get(floats.model) is some(:accepted(numeric))
         and numeric.is_numeric()
@@ -35,19 +50,19 @@ fn respond(verdicts: Map<Text, Verdict>, line: [u8]) -> Answer {
       and verdicts.get(request.model) is some(:accepted(model))
       and model.is_numeric()
       and model.takes(request.rows) {
-    result is :scores(_) or Model.score failed LibraryDown(_)
+    (succeeds and result is :scores(_)) or Model.score failed LibraryDown(_)
   }
 
   claim if numeric_request(verdicts, line) is none
       and json.decode_strict<Request<Cell>>(line) returns request
       and verdicts.get(request.model) is some(:accepted(model))
       and model.takes_cells(request.rows) {
-    result is :scores(_) or Model.score failed LibraryDown(_)
+    (succeeds and result is :scores(_)) or Model.score failed LibraryDown(_)
   }
 
   if numeric_request(verdicts, line) is some(request)
       and verdicts.get(request.model) is some(:accepted(model)) {
-    return score(model, request.rows)
+    return score(request.model, model, request.rows)
   }
 
   request = json.decode_strict<Request<Cell>>(line) catch e { return :error("bad request: {e}") }
@@ -57,7 +72,7 @@ fn respond(verdicts: Map<Text, Verdict>, line: [u8]) -> Answer {
     :library_failed => :error("{request.model} wasn't loaded: the tree library failed")
     :accepted(model) => {
       rows = model.read_rows(request.rows) catch problem { return :error(model.describe(problem)) }
-      score(model, rows)
+      score(request.model, model, rows)
     }
   }
 }
@@ -69,11 +84,11 @@ fn numeric_request(verdicts: Map<Text, Verdict>, line: [u8]) -> Request<F64>? {
   if model.is_numeric() { request } else { none }
 }
 
-fn score(model: Model, rows: [List<F64?>]) -> Answer {
+fn score(name: Str, model: Model, rows: [List<F64?>]) -> Answer {
   scores = model.score(rows) catch e {
-    return match e {
-      BadRow(problem) => :error(model.describe(problem))
-      LibraryDown(_) => :error("the tree library failed")
+    match e {
+      BadRow(problem) => return :error(model.describe(problem))
+      LibraryDown(_) => fail Unscored { model: name }
     }
   }
 
