@@ -1,0 +1,45 @@
+#!/usr/bin/env python3
+"""Checks that features which no split uses add little to the time that a model takes to load."""
+import os, subprocess, time
+
+
+def stump(feature, code=None):
+    """A tree of one split, by a set of one code, or else by a threshold."""
+    lines = f"num_leaves=2\nsplit_feature={feature}\nthreshold=0\nleft_child=-1\nright_child=-2\nleaf_value=1 2\n"
+    if code is None:
+        return lines + "decision_type=8\n"
+    words = "0 " * (code // 32) + str(1 << code % 32)
+    return lines + f"decision_type=1\nnum_cat=1\ncat_boundaries=0 {code // 32 + 1}\ncat_threshold={words}\n"
+
+
+def write_model(width, trees):
+    with open("m", "w") as file:
+        file.write(f"tree\nversion=v4\nnum_class=1\nnum_tree_per_iteration=1\nmax_feature_idx={width - 1}\n")
+        file.write(f"feature_names={' '.join(f'f{n}' for n in range(width))}\n")
+        file.writelines(f"Tree={number}\n{tree}" for number, tree in enumerate(trees))
+        file.write("end of trees\n")
+
+
+def run(command, input=""):
+    done = subprocess.run([os.environ["PROGRAM"], command, "m"], input=input, capture_output=True, text=True, timeout=20)
+    assert done.returncode == 0, done
+    return done.stdout
+
+
+def load_seconds(width, trees):
+    """The best of three, since other scripts run beside this one."""
+    write_model(width, trees)
+    times = []
+    for _ in range(3):
+        start = time.monotonic()
+        run("check")
+        times.append(time.monotonic() - start)
+    return min(times)
+
+
+for code in [1_000_000, 20_270_107]:
+    narrow, wide = (load_seconds(width, [stump(0, code)]) for width in [1, 1000])
+    print(f"the code {code:,}: {narrow:.2f} s with 1 feature, and {wide:.2f} s with 1,000")
+    assert wide < 2 * narrow + 0.5
+    rows = ",".join(f"[{cell}{',0' * 999}]" for cell in [code, code - 1, code + 1, "null"])
+    assert run("serve", '{"model":"m","rows":[%s]}' % rows) == '{"scores":[1,2,2,2]}\n'
