@@ -1,6 +1,6 @@
 #!/usr/bin/env python3
 """Checks that features which no split uses add little to the time that a model takes to load."""
-import os, subprocess, time
+import os, random, subprocess, time
 
 
 def stump(feature, code=None):
@@ -43,3 +43,21 @@ for code in [1_000_000, 20_270_107]:
     assert wide < 2 * narrow + 0.5
     rows = ",".join(f"[{cell}{',0' * 999}]" for cell in [code, code - 1, code + 1, "null"])
     assert run("serve", '{"model":"m","rows":[%s]}' % rows) == '{"scores":[1,2,2,2]}\n'
+
+# Whatever the trees are, unused features cost about what they do in a model that has no trees.
+UNUSED = 200_000
+alone = load_seconds(UNUSED, [])
+rng = random.Random(1)
+for tree_count, used, coded, highest_code in [
+    (100_000, 10, 0, 0),
+    (20_000, 1000, 500, 2000),
+    (200, 10, 1, 10_000_000),
+    (100, 100, 100, 1_000_000),
+    (1, 1, 1, 100_000_000),
+]:
+    # The first `coded` features are categorical.
+    features = [number % used for number in range(tree_count)]
+    trees = [stump(at, rng.randrange(highest_code) if at < coded else None) for at in features]
+    narrow, wide = load_seconds(used, trees), load_seconds(used + UNUSED, trees)
+    print(f"{tree_count:,} trees, codes below {highest_code:,}: {narrow:.2f} s, then {wide:.2f} s ({alone:.2f} s alone)")
+    assert wide < 2 * (narrow + alone) + 0.5
