@@ -111,7 +111,7 @@ pandas `category` column, and those needn't be the model's categorical features:
 
 1,000 trees of 255 leaves, nearly all of whose splits are on a feature of 2,000 categories, are checked
 in 2 s, and score about 7,000 rows a second. The check's time and memory grow with the highest code in
-a set. A batch takes about 20 times its own size in memory, against 10 for a numeric model.
+a set, but features that no split uses add little: 200,000 of them took 0.1 s. A batch takes about 20 times its own size in memory, against 10 for a numeric model.
 
 ## How sure it is
 The proofs begin with the trees that the library reports for a file, and with a request once it has

@@ -1,12 +1,13 @@
 // Rows for trying out the library's scoring on a model, before that model is served.
 import random
-import ./forest { Forest }
+import ./forest { Forest, Tree }
 import ./sets
 
 // Walking a row in Stet takes several times as long as it does in the library.
 const row_count = 32
 
-// Each feature is left out of one row in this many, however often the trees split on it.
+// Each feature is left out of one row in this many by turns, and of about as many more by chance,
+// so that any two are sometimes missing together.
 const missing_period = 8
 
 // Each feature is missing, on one of its thresholds or codes, or just above one, since that's where
@@ -15,37 +16,50 @@ const missing_period = 8
 pub fn rows_for(model: Forest) -> List<List<F64?>> {
   require model.is_well_formed()
 
+  used = splits_by_feature(model)
   var rng = random.new(0)
   List.filled_by(row_count, number => {
-    var row = random_row(model, edit rng)
-    for feature in number % missing_period..row.size by missing_period { row[feature] = none }
+    var row: List<F64?> = List.filled(model.features.size, none)
+    for feature, places in used {
+      if feature % missing_period == number % missing_period { continue }
+      if rng.below(missing_period) == 0 { continue }
+      place = places[rng.below(places.size)]
+      row[feature] = random_value(model.trees[place.tree], place.node, edit rng)
+    }
+
     row
   })
 }
 
-fn random_row(model: Forest, edit rng: random.Rng) -> List<F64?> {
-  var row: List<F64?> = List.filled(model.features.size, none)
-  if model.trees.is_empty() { return row }
+data Place { tree: Size, node: Size }
 
-  // Half of the nodes are splits, so this gives most of the features that are in use a value.
-  for _ in 0..4 * row.size {
-    tree = model.trees[rng.below(model.trees.size)]
-    :split(split) = tree.nodes[rng.below(tree.nodes.size)] else continue
-    is_on = rng.chance(0.5)
-    value = match split.test {
-      :at_most(_, _, true) if rng.chance(0.5) => random_end_of_zeros(edit rng, is_on)
-      :at_most(threshold, _, _) => if is_on {
-        threshold
-      } else {
-        threshold.nextafter(F64.infinity())
-      }
-      :in_set(set) => F64(random_code(tree.sets[set], edit rng) + if is_on { 0 } else { 1 })
+// A feature that no split uses has no entry, so no time goes into choosing its values.
+fn splits_by_feature(model: Forest) -> Map<Size, List<Place>> {
+  var used = Map<Size, List<Place>>()
+  for number, tree in model.trees {
+    for at, node in tree.nodes {
+      :split(split) = node else continue
+      used.get_or_insert(split.feature, []).push(Place { tree: number, node: at })
     }
-
-    if value.is_finite() { row[split.feature] = value }
   }
 
-  row
+  used
+}
+
+// Returns a value for the feature of the split `at`.
+fn random_value(tree: Tree, at: Size, edit rng: random.Rng) -> F64 {
+  :split(split) = tree.nodes[at] else panic("only splits are listed")
+  is_on = rng.chance(0.5)
+  match split.test {
+    :at_most(_, _, true) if rng.chance(0.5) => random_end_of_zeros(edit rng, is_on)
+    :at_most(threshold, _, _) => {
+      value = if is_on { threshold } else { threshold.nextafter(F64.infinity()) }
+
+      // A threshold may be infinite, and then this is as near to it as a cell can be.
+      value.clamp(-F64.max_value(), F64.max_value())
+    }
+    :in_set(set) => F64(random_code(tree.sets[set], edit rng) + if is_on { 0 } else { 1 })
+  }
 }
 
 // Returns the lowest or highest zero, or else the number just beyond it.

@@ -5,7 +5,7 @@ fn one_split_on(feature: Size) -> Tree {
   Tree { nodes: [:split(split), :leaf(0.0), :leaf(1.0)] }
 }
 
-test "each feature is missing in some row, however the splits are shared out" (
+test "each feature is missing in some row, and has a value in another if any split uses it" (
   last_feature: u8,
   choices: List<u8>,
 ) {
@@ -16,4 +16,5 @@ test "each feature is missing in some row, however the splits are shared out" (
   })
 
   for feature in 0..width { expect rows.any(row => row[feature] is none) }
+  for choice in choices { expect rows.any(row => row[Int(choice) % width] is not none) }
 }

@@ -28,8 +28,12 @@ pub fn first_from(set: [u32], start: Size) -> Size? {
     if code >= start and has(set, code) { result is some(found) and found <= code }
   }
 
-  for code in start..32 * set.size {
-    if contains(set, code) { return code }
+  // A set that has a large code is mostly empty words.
+  for at in start / 32..set.size {
+    if set[at] == 0 { continue }
+    for code in max(start, 32 * at)..32 * at + 32 {
+      if contains(set, code) { return code }
+    }
   }
 
   none
