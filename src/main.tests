@@ -776,3 +776,16 @@ test "however the library fails, a server stays up exactly if it gets its models
     })
   }
 }
+
+test "a tab in a feature's name is replaced in a verdict, and escaped in an answer" with scenarios {
+  file = trainer.Model { constraints: [1, 0], trees: [stump("50000", 8, 2.0, 8.0)] }.file()
+    .replace("Column_0", "in\tcome")
+  with_tool(() => {
+    expect verdict_on(file)
+      == "m: accepted: 1 tree; increasing: in\u{fffd}come; nothing decreasing\n"
+    expect verdict_on(file.replace("leaf_value=2 8", "leaf_value=8 2"))
+      == "m: refused: tree 0, split 0, feature 0 (in\u{fffd}come): raising it above 50000 can lower the tree's output from 8 to 2\n"
+    expect answer_of(file, "[[50000,30],[50001,30]]") == `{"scores":[2,8]}`
+    expect answer_of(file, `[["x",30]]`) == `{"error":"row 0, feature 0 (in\tcome): not a number"}`
+  })
+}
