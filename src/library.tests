@@ -291,3 +291,17 @@ test "only a model that has a categorical feature is refused for the fields that
   expect complaint("num_cat=0", "num_cat=1", credit.replace("[18:90]", "0:1"))
     == "tree 0: cat_boundaries has 0 values, but needs 2"
 }
+
+test "a name is read as it's written, whatever it holds besides spaces and line feeds" (seed: u32) {
+  var rng = random.new(seed)
+  pieces = ["a", "=", ":", "é", "\t", "\r", "\u{b}", "\u{c}", "\u{85}", "\u{a0}", "\u{2028}"]
+  names = List.filled_by(
+    3,
+    _ => List.filled_by(1 + rng.below(4), _ => pieces[rng.below(pieces.size)]).join(""),
+  )
+
+  // The last space keeps a name's carriage return from being part of the line's end.
+  line = names.map(name => name + " ".repeat(1 + rng.below(2))).join("")
+  found = forest_in(credit.replace("income debt age", line))
+  expect found.features.map(feature => feature.name) == names
+}
