@@ -34,6 +34,8 @@
 
 ## Other rules
 - Models are in LightGBM's text format.
+- Only spaces separate feature names. A verdict shows a tab or any other control character in a name
+  as U+FFFD, and an answer escapes it as JSON does.
 - Each tree has to be monotone by itself, even if another tree makes up for its fall.
 - At a numeric split that never saw a missing value in training, the default direction is the way
   that 0 goes, whatever its `default_left` flag says.

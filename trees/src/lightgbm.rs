@@ -82,17 +82,31 @@ impl<'a> Fields<'a> {
 
     /// Reads exactly `count` values. An empty list may be left out.
     fn list<T: FromStr>(&self, name: &str, count: usize) -> Result<Vec<T>, String> {
-        let words: Vec<&str> = self.get(name).unwrap_or("").split_ascii_whitespace().collect();
-        if words.len() != count {
-            return Err(format!("{name} has {} values, but needs {count}", words.len()));
-        }
-        let parse = |word: &&str| word.parse().map_err(|_| format!("{name} can't be {word}"));
-        words.iter().map(parse).collect()
+        parse_words(name, self.get(name).unwrap_or("").split_ascii_whitespace(), count)
+    }
+
+    /// The same for names, which only spaces separate, since one may hold a tab.
+    fn names(&self, name: &str, count: usize) -> Result<Vec<String>, String> {
+        let words = self.get(name).unwrap_or("").split(' ').filter(|word| !word.is_empty());
+        parse_words(name, words, count)
     }
 
     fn one<T: FromStr>(&self, name: &str) -> Result<T, String> {
         Ok(self.list(name, 1)?.remove(0))
     }
+}
+
+fn parse_words<'a, T: FromStr>(
+    name: &str,
+    words: impl Iterator<Item = &'a str>,
+    count: usize,
+) -> Result<Vec<T>, String> {
+    let words: Vec<&str> = words.collect();
+    if words.len() != count {
+        return Err(format!("{name} has {} values, but needs {count}", words.len()));
+    }
+    let parse = |word: &&str| word.parse().map_err(|_| format!("{name} can't be {word}"));
+    words.iter().map(parse).collect()
 }
 
 fn parse_header(fields: &Fields, tree_count: usize) -> Result<Vec<Feature>, String> {
@@ -112,7 +126,7 @@ fn parse_header(fields: &Fields, tree_count: usize) -> Result<Vec<Feature>, Stri
     }
 
     let width = fields.one::<u32>("max_feature_idx")? as usize + 1;
-    let names: Vec<String> = fields.list("feature_names", width)?;
+    let names = fields.names("feature_names", width)?;
     let constraints = match fields.get("monotone_constraints") {
         Some(_) => fields.list("monotone_constraints", width)?,
         None => vec![Constraint::Free; width],
