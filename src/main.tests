@@ -789,3 +789,22 @@ test "a tab in a feature's name is replaced in a verdict, and escaped in an answ
     expect answer_of(file, `[["x",30]]`) == `{"error":"row 0, feature 0 (in\tcome): not a number"}`
   })
 }
+
+test "a list or an object is a wrong cell like any other" with scenarios {
+  numeric = trainer.Model { constraints: [1, 0], trees: [stump("50000", 8, 2.0, 8.0)] }.file()
+    .replace("Column_0 Column_1", "income age")
+  by_code = with_labels(premium, "pandas_categorical:null")
+  with_tool(() => {
+    for (file, rows, error) in [
+      (numeric, "[[[1],2]]", "row 0, feature 0 (income): not a number"),
+      (numeric, `[[1,2],[1,{"years":2}]]`, "row 1, feature 1 (age): not a number"),
+      (numeric, `[["x",[]]]`, "row 0, feature 0 (income): not a number"),
+      (numeric, "[[[1]]]", "row 0 has 1 feature, but the model takes 2"),
+      (premium, `[[["north"],0,10,true]]`, "row 0, feature 0 (region): not a label"),
+      (premium, `[["north",{},[10],true]]`, "row 0, feature 1 (claims): not a number"),
+      (by_code, "[[0,0,[[1]],1]]", "row 0, feature 2 (group): not a code"),
+    ] {
+      expect answer_of(file, rows) == "\{\"error\":\"{error}\"}"
+    }
+  })
+}
