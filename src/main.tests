@@ -808,3 +808,35 @@ test "a list or an object is a wrong cell like any other" with scenarios {
     }
   })
 }
+
+fn random_json(edit rng: random.Rng, depth: Int) -> Text {
+  if depth > 0 and rng.chance(0.5) { return random_list_or_object(edit rng, depth - 1) }
+  values = ["null", "true", "1", "1e999", `"north"`, `"]}"`]
+  values[rng.below(values.size)]
+}
+
+fn random_list_or_object(edit rng: random.Rng, depth: Int) -> Text {
+  items = List.filled_by(rng.below(3), _ => random_json(edit rng, depth))
+  if rng.chance(0.5) { return "[{items.join(",")}]" }
+  members = List.filled_by(items.size, at => "\"{at}\":{items[at]}")
+  "\{{members.join(",")}}"
+}
+
+test "any list or object gets the answer that a wrong string would, in any batch" (seed: u32)
+    with scenarios {
+  var rng = random.new(seed)
+  (file, width) = each((credit, 3), (regions, 2), (premium, 4))
+  cells = ["null", "null", "null", "1", "true", "?", "?"]
+  rows = List.filled_by(1 + rng.below(3), _ => {
+    size = if rng.chance(0.2) { rng.below(6) } else { width }
+    "[{List.filled_by(size, _ => cells[rng.below(cells.size)]).join(",")}]"
+  })
+
+  batch = "[{rows.join(",")}]"
+  nested = random_list_or_object(edit rng, 4)
+  wrong = if rng.chance(0.2) { "[".repeat(9000) + nested + "]".repeat(9000) } else { nested }
+  with_tool(() => {
+    expect answer_of(file, batch.replace("?", wrong))
+      == answer_of(file, batch.replace("?", `"wrong"`))
+  })
+}
