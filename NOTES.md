@@ -97,5 +97,6 @@
   "20". By code, it's null or a whole number, 0 or more, however large.
 - A number matches a label only by its exact decimal value. So 0.10000000000000001 isn't the label
   0.1, and 1.0000000000000000001 isn't a code. A label of over 1 GiB of digits has to be sent as written.
-- The first bad row is reported: its wrong width, or else its lowest bad feature. A cell that's a list
-  or an object makes the whole line a bad request.
+- The first bad row is reported: its wrong width, or else its lowest bad feature. A list or an object
+  is a wrong cell like any other. But a line is a bad request if any object in it repeats a name, or
+  it's nested more than 10,000 deep.

@@ -3,19 +3,40 @@ import json { Json }
 import ./forest { Feature, Forest, Split }
 import ./sets
 
-// A number is kept as it was written, since a float could round it to some category's.
-pub type Cell = number(json.Number) | text(Text) | bool(Bool)
+// A number is kept as it was written, since a float could round it to some category's. No
+// feature takes a list or an object, but they're read so that they can be blamed in their turn. The
+// Box keeps every other cell small.
+pub type Cell =
+  | number(json.Number)
+  | text(Text)
+  | bool(Bool)
+  | list(List<json.RawJson>)
+  | object(Box<Map<Text, json.RawJson>>)
 
 pub Cell is Json { tag = :untagged }
+
+// A label as a model's file writes it.
+type Entry = number(json.Number) | text(Text) | bool(Bool)
+
+Entry is Json { tag = :untagged }
 
 // Two cells are the same category exactly when their Labels are equal.
 type Label = number(Text) | text(Text) | bool(Bool)
 
-fn Cell.label(self) -> Label {
+fn Entry.label(self) -> Label {
   match self {
     :number(number) => :number(exact(number))
     :text(text) => :text(text)
     :bool(flag) => :bool(flag)
+  }
+}
+
+fn Cell.label(self) -> Label? {
+  match self {
+    :number(number) => Label.number(exact(number))
+    :text(text) => Label.text(text)
+    :bool(flag) => Label.bool(flag)
+    :list(_) | :object(_) => none
   }
 }
 
@@ -40,13 +61,13 @@ pub fn BadLabels.explain(self, model: Forest) -> Text {
   }
 }
 
-fn Labels.of(cells: [Cell]) -> Labels {
+fn Labels.of(entries: [Entry]) -> Labels {
   claim if succeeds {
-    result.list.size == cells.size
-      and every code, cell in cells { result.list[code] == cell.label() }
+    result.list.size == entries.size
+      and every code, entry in entries { result.list[code] == entry.label() }
   }
 
-  list = cells.map(cell => cell.label())
+  list = entries.map(entry => entry.label())
   var codes = Map<Label, Size>()
   for code, label in list {
     if codes.has(label) { fail BadLabels.repeated_label }
@@ -60,8 +81,8 @@ fn Labels.of(cells: [Cell]) -> Labels {
 fn lists_in(lines: [Text]) -> List<Labels> {
   if lines.size > 1 { fail BadLabels.repeated_line }
   line = lines.first() else return []
-  lists = json.decode_strict<List<List<Cell>>?>(line) catch e { fail BadLabels.malformed("{e}") }
-  (lists else []).map(cells => Labels.of(cells))
+  lists = json.decode_strict<List<List<Entry>>?>(line) catch e { fail BadLabels.malformed("{e}") }
+  (lists else []).map(entries => Labels.of(entries))
 }
 
 // How one feature's cells are read.
@@ -160,17 +181,20 @@ pub fn Column.read(self, cell: Cell) -> F64? {
 
   // A label is read as its own position in this column's list, and nothing else is read at all.
   claim if self is :by_label(labels) {
-    (result is not none) == labels.list.has(cell.label()) and every code, label in labels.list {
-      if label == cell.label() { result == F64(code) }
-    }
+    (result is not none) == (cell.label() is some(sent) and labels.list.has(sent))
+      and every code, label in labels.list {
+        if cell.label() == label { result == F64(code) }
+      }
   }
+
+  claim if cell is :list(_) | :object(_) { result is none }
 
   match (self, cell) {
     (:by_value, :number(number)) => finite_value(number)
 
     // A code that a float can't hold exactly is far beyond any set, and so is what it's read as.
     (:by_code, :number(number)) if is_code(number) => finite_value(number) else F64.max_value()
-    (:by_label(labels), _) => labels.codes.get(cell.label()).map(code => F64(code))
+    (:by_label(labels), _) => labels.codes.get(try cell.label()).map(code => F64(code))
     else => none
   }
 }

@@ -179,13 +179,13 @@ test "a bad request gets an error and no scores" with scenarios {
   with_tool(() => {
     expect answer_for_rows("[[1,2,3],[1,2],[1,2,3,4]]")
       == `{"error":"row 1 has 2 features, but the model takes 3"}`
-    for cell in [`"Infinity"`, `"NaN"`, "1e999", `"22"`, "true"] {
+    for cell in [`"Infinity"`, `"NaN"`, "1e999", `"22"`, "true", "[3]"] {
       expect answer_for_rows("[[1,2,3],[1,{cell},{cell}],[1]]")
         == `{"error":"row 1, feature 1 (debt): not a number"}`
     }
 
     expect answer_to(`{"model":"x","rows":[]}`) == `{"error":"there's no model x"}`
-    for line in ["", "[", `{"model":"credit.txt"}`, `{"model":"credit.txt","rows":[[1,2,[3]]]}`] {
+    for line in ["", "[", `{"model":"credit.txt"}`, `{"model":"credit.txt","rows":[[1,2,[3,]]]}`] {
       expect answer_to(line).starts_with(`{"error":"bad request: `)
     }
   })
