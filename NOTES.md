@@ -1,11 +1,9 @@
 # Notes
 
 ## Open questions about the spec
-- **Should a constraint cover a zero that a split takes as missing?** The scorer says yes, since a
-  caller who raises a feature from 0 to 1 is promised that the score won't fall (rule 1). So a model
-  is refused if a declared feature can lower a tree's output by moving to or from zero. The trainer
-  doesn't prevent that, so some `zero_as_missing` models will still have to be retrained. Exempting
-  zero, as `null` is exempt, would let them in, but their scores could then fall.
+- **Should the server keep a private copy of its library?** It can only start the library from its own
+  folder, so once that's gone, the next crash ends it with 2 (rule 6). To go on scoring, it would need
+  the right to write programs to disk and run them. Today it may only read the files that it's given.
 
 ## Rules that must always hold
 1. A model that breaks a declared constraint is never used for a prediction. Raising an increasing
@@ -39,17 +37,18 @@
 - Each tree has to be monotone by itself, even if another tree makes up for its fall.
 - At a numeric split that never saw a missing value in training, the default direction is the way
   that 0 goes, whatever its `default_left` flag says.
-- There's no limit on the library's time, or on a request's size.
+- There's no limit on time, on memory or on a request's size. A library that hangs is waited for.
 - A served row's score isn't checked again against the trees.
 - Trees, splits, features and rows are numbered from 0. A refusal names the first fall that's found.
 - A value that equals a split's threshold goes left, unless it's a zero that the split takes as missing.
-- `null` is neither higher nor lower than a number, so no constraint compares the two.
+- `null` is neither higher nor lower than a number, so no constraint compares the two. Filling in a
+  missing value may lower a score.
 - 1e999 is too large for a float, so for a numeric feature it's `not a number`, as `"NaN"` and
   `"Infinity"` are.
-- A model that declares no constraints is accepted, and its verdict says that it has none.
-- A file is refused if it's malformed, has a header field that the scorer doesn't know, has a
-  constraint in its training parameters that its header lacks, or has leaves so large that a score
-  could overflow.
+- A model that declares no constraints is accepted and passes `check`. Its verdict says that it has none.
+- A file is refused if it isn't UTF-8, is malformed, has a header field that the scorer doesn't know,
+  has a constraint in its training parameters that its header lacks, or has leaves so large that a
+  score could overflow.
 - A file is refused if it has a `monotone_constraints=` line below its header. Other unknown lines
   there are skipped.
 - If a file has `tree_sizes`, it has to list one size for each tree. The sizes aren't compared, so an

@@ -51,6 +51,10 @@ On one core, 1,000 trees of 255 leaves are checked in 0.3 s, and score 20,000 to
 At worst, a tree's check takes time in proportion to the square of its leaves. A contrived tree of
 131,072 leaves took 40 s.
 
+There's no limit on time or memory, and short cells take the most memory for their size. A batch of
+zeros took 20 times its own size, and 49 times for a model with a categorical feature. With only one
+feature in each row, a numeric model took 32 times.
+
 ## Zero as missing
 A model that was trained with `zero_as_missing` needs no option, and callers send their zeros as they
 are. At a split whose `decision_type` is 4 or 6, zero goes the way that `null` does: right for 4, and
@@ -111,7 +115,7 @@ pandas `category` column, and those needn't be the model's categorical features:
 
 1,000 trees of 255 leaves, nearly all of whose splits are on a feature of 2,000 categories, are checked
 in 2 s, and score about 7,000 rows a second. The check's time and memory grow with the highest code in
-a set, but features that no split uses add little: 200,000 of them took 0.1 s. A batch takes about 20 times its own size in memory, against 10 for a numeric model.
+a set, but features that no split uses add little: 200,000 of them took 0.1 s.
 
 ## How sure it is
 The proofs begin with the trees that the library reports for a file, and with a request once it has
