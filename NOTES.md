@@ -45,7 +45,7 @@
   missing value may lower a score.
 - 1e999 is too large for a float, so for a numeric feature it's `not a number`, as `"NaN"` and
   `"Infinity"` are.
-- A model that declares no constraints is accepted and passes `check`. Its verdict says that it has none.
+- A model that declares no constraints passes `check`, and its verdict says that it has none.
 - A file is refused if it isn't UTF-8, is malformed, has a header field that the scorer doesn't know,
   has a constraint in its training parameters that its header lacks, or has leaves so large that a
   score could overflow.
@@ -88,8 +88,8 @@
   either is named, for its constraint if it has both. That's checked first, then labels, then falls.
 - A `pandas_categorical:` line counts anywhere below the header. It has to be the only one, and to hold
   null or lists of distinct strings, numbers or booleans, even if the lists won't be used.
-- A file that's cut short after its trees is refused for that before anything else, unless it isn't
-  UTF-8, or its header or a tree is malformed. A line of spaces counts as its last line.
+- A categorical model that's cut short after its trees is refused for that before any other fault,
+  unless it isn't UTF-8, or its header or a tree can't be read. A line of spaces isn't an empty one.
 - With one list for each categorical feature, the model is served by label, and otherwise by code.
   By label, it's refused if a split's set holds a code that has no label.
 - By label, a cell is null or one of its feature's labels. Case matters, and 20 equals 20.0 but not

@@ -30,10 +30,10 @@ library scores a model wrongly as it's loaded, or the server loses a model for g
 If the library crashes, it's started again, and the loaded models score as before. A batch that keeps
 crashing it gets `the tree library failed`, and fails alone. There are two limits, so run the server
 under something that restarts it:
-- **The library is started again from the folder that holds the program,** such as out/. If
-  that has since been moved, deleted or given a release with a different library, the server goes on
-  only until the library next crashes. Then it answers that batch with the error, says why on standard
-  error, and exits with 2.
+- **The library is started again from the folder that holds the program,** such as out/. If that has
+  since been moved, deleted or given a release with a different library, the server only scores until
+  the library next crashes. Then it answers one batch with that error, says why on standard error, and
+  exits with 2.
 - Killing the helper that starts the library may end the server with 101, and no answer. That's the
   second process named `scorer`.
 
@@ -179,7 +179,8 @@ row, since that made serving nearly four times as slow.
 - That the library reads a file rightly, overlooks none of its constraints, and refuses a malformed or
   unsupported one. That includes each split's default direction, and which splits take zero as missing.
   Damage that leaves a valid model, such as a changed digit, isn't noticed.
-- That a file with labels is never served by code for being cut short, except at the two lines above.
+- That a file with labels is never served by code for being cut short, unless the cut is exactly at
+  `end of trees` or `end of parameters`.
 - That it scores by the trees that it read. Scores are compared with a plain walk, in batches and row
   by row, with missing features, with values on and beside the thresholds and the ends of the range of
   zeros, and with codes in and outside the sets.
@@ -190,7 +191,8 @@ row, since that made serving nearly four times as slow.
   library rebuilds each model from the same bytes, and it isn't checked or tried again. NOTES.md has
   the one moment of start-up at which a crash ends the program.
 - That a server exits with 2 if it can't get a model back, and stays up if it can.
-- That the deepest trees can be checked without running out of stack.
+- That the deepest trees can be checked without running out of stack, and that unused features add
+  little to the time that a model takes to load.
 - Keeping each model under its own file's name, reading requests, and writing verdicts and answers.
 
 Some test models imitate the trainer's files, with its numbering, fields and odd thresholds. But all
