@@ -20,7 +20,8 @@ given, and `null` is a missing feature.
     $ echo '{"model":"examples/credit.txt","rows":[[30000,0,22],[95000,null,40]]}' | out/scorer serve examples/credit.txt
     {"scores":[567.5,661.25]}
 
-A model that the library keeps crashing on gets the verdict `not loaded`, and the others carry on.
+A model that the library keeps crashing on gets the verdict `not loaded`. Neither that nor a refusal
+keeps the other models from being served.
 
 If `check` doesn't accept every model, or `serve` accepts none, the exit code is 2 if any was not
 loaded, and otherwise 1. It's also 2 if the command line is wrong, reading or writing fails, the
@@ -28,14 +29,16 @@ library scores a model wrongly as it's loaded, or the server loses a model for g
 
 ## Crashes and upgrades
 If the library crashes, it's started again, and the loaded models score as before. A batch that keeps
-crashing it gets `the tree library failed`, and fails alone. There are two limits, so run the server
+crashing it gets `the tree library failed`, and fails alone. There are three limits, so run the server
 under something that restarts it:
 - **The library is started again from the folder that holds the program,** such as out/. If that has
   since been moved, deleted or given a release with a different library, the server only scores until
   the library next crashes. Then it answers one batch with that error, says why on standard error, and
-  exits with 2.
+  exits with 2. It keeps no private copy of the library, since it may only read the files that it's given.
 - Killing the helper that starts the library may end the server with 101, and no answer. That's the
   second process named `scorer`.
+- A crash during one call at start-up, which hands a file's bytes to the library for good, may end the
+  program with 101 before it has served anything.
 
 **To upgrade safely, give each release a folder of its own,** as in `stet release -o out/v2/scorer`.
 Stop the old server, start the new one from there, and only then remove the old folder. You can start
@@ -188,8 +191,7 @@ row, since that made serving nearly four times as slow.
   are the same label. That a line of labels is refused when it's malformed, and only then.
 - That the models and their labels survive a crash of the library, even if their files have since
   changed, and that the server goes on after a batch or a file on which every try crashes. The
-  library rebuilds each model from the same bytes, and it isn't checked or tried again. NOTES.md has
-  the one moment of start-up at which a crash ends the program.
+  library rebuilds each model from the same bytes, and it isn't checked or tried again.
 - That a server exits with 2 if it can't get a model back, and stays up if it can.
 - That the deepest trees can be checked without running out of stack, and that unused features add
   little to the time that a model takes to load.
