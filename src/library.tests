@@ -176,8 +176,7 @@ test "a value on the threshold goes left, and a missing one goes the default way
 test "only types 4 and 6 take zero as missing, and only within the trainer's range" {
   kind = each(u8(0), 2, 4, 6, 8, 10)
   threshold = each("-5", "-1.0000000180025095e-35", "0", "1.0000000180025095e-35", "5", "inf")
-  split = trainer.Split { feature: 0, threshold, decision_type: kind, left: -1, right: -2 }
-  tree = trainer.Tree { splits: [split], leaves: [1.0, 2.0] }
+  tree = trainer.stump(threshold, kind, 1.0, 2.0)
   ensemble = opened(trainer.Model { constraints: [0], trees: [tree] }.file())
   for (size, is_zero) in [
     (0.0, true),

@@ -5,7 +5,7 @@ import sim
 import server/scenarios { CommandResult, becomes_true, run_command, start_command }
 import ./library { Ensemble }
 import ./sketches
-import ./trainer
+import ./trainer { stump }
 
 const credit: Str = embed "../examples/credit.txt"
 const unfair: Str = embed "../examples/unfair.txt"
@@ -554,12 +554,6 @@ test "a model that takes zero as missing is accepted, and scores zero as it does
   })
 }
 
-// A tree of one split, on feature 0.
-fn stump(threshold: Str, decision_type: u8, left: F64, right: F64) -> trainer.Tree {
-  split = trainer.Split { feature: 0, threshold, decision_type, left: -1, right: -2 }
-  trainer.Tree { splits: [split], leaves: [left, right] }
-}
-
 test "zero is the trainer's range, with both of its ends" with scenarios {
   trees = [
     stump("5", 4, 1.0, 2.0),
@@ -573,8 +567,7 @@ test "zero is the trainer's range, with both of its ends" with scenarios {
     expect answer_of(trainer.Model { constraints: [0], trees }.file(), rows) == expected
 
     // A model that has a categorical feature reads its numbers another way.
-    file = trainer.Model { constraints: [0, 0], trees }.file()
-      .replace(" [-2000:1.0000000000000001e+300]", " 0:1")
+    file = trainer.Model { constraints: [0, 0], trees, categorical: [1] }.file()
     expect verdict_on(file).contains("categorical by code")
     expect answer_of(file, rows.replace("],", ",0],").replace("]]", ",0]]")) == expected
   })

@@ -1,6 +1,6 @@
 import random
 import sim
-import ./forest { Feature, Split, Tree }
+import ./forest { Feature, Tree, one_split }
 import ./library { Library }
 import ./sketches
 import ./trainer
@@ -9,17 +9,14 @@ const credit: [u8] = embed "../examples/credit.txt"
 const regions: [u8] = embed "../examples/regions.txt"
 const sparse: [u8] = embed "../examples/sparse.txt"
 
-fn one_split(feature: Size, leaf: F64) -> Forest {
-  split = Split { feature, test: :at_most(0.0, true, false), left: 1, right: 2 }
-  Forest {
-    features: [Feature { name: "a", constraint: :free }],
-    trees: [Tree { nodes: [:split(split), :leaf(0.0), :leaf(leaf)] }],
-  }
+fn with_one_feature(take tree: Tree, is_categorical: Bool = false) -> Forest {
+  Forest { features: [Feature { name: "a", constraint: :free, is_categorical }], trees: [tree] }
 }
 
 test "a split outside the width, or a leaf that isn't finite, is stopped as it leaves the library" {
   sim.allow_panics(max_attempts)
-  wrong = each(one_split(1, 0.0), one_split(0, F64.nan()), one_split(0, F64.infinity()))
+  (feature, leaf) = each((1, 0.0), (0, F64.nan()), (0, F64.infinity()))
+  wrong = with_one_feature(one_split(feature, right: leaf))
   for _ in 0..max_attempts { Library.forest.answer_next(:ok(wrong)) }
   expect Model.load(credit) fails LibraryDown {}
 }
@@ -27,12 +24,7 @@ test "a split outside the width, or a leaf that isn't finite, is stopped as it l
 test "a split on a set that's missing, or of a numeric feature, is stopped as it leaves the library" {
   sim.allow_panics(max_attempts)
   (set, is_categorical) = each((1, true), (0, false))
-  split = Split { feature: 0, test: :in_set(set), left: 1, right: 2 }
-  wrong = Forest {
-    features: [Feature { name: "a", constraint: :free, is_categorical }],
-    trees: [Tree { nodes: [:split(split), :leaf(0.0), :leaf(1.0)], sets: [[1]] }],
-  }
-
+  wrong = with_one_feature(Tree { ..one_split(0, :in_set(set)), sets: [[1]] }, is_categorical)
   for _ in 0..max_attempts { Library.forest.answer_next(:ok(wrong)) }
   expect Model.load(credit) fails LibraryDown {}
 }
@@ -63,8 +55,7 @@ test "a model isn't loaded if the library takes zero as a number where it report
 }
 
 test "a wrong default direction is noticed in a model that has many unused features" {
-  split = trainer.Split { feature: 0, threshold: "1.5", decision_type: 8, left: -1, right: -2 }
-  tree = trainer.Tree { splits: [split], leaves: [1.0, 2.0] }
+  tree = trainer.stump("1.5", 8, 1.0, 2.0)
   file = trainer.Model { constraints: List.filled(50, 0), trees: [tree] }.file()
   model = Model.load(file.replace("decision_type=8", "decision_type=10"))
   reported = model.forest
@@ -141,9 +132,11 @@ test "a reader who does what a refusal says can see the fall that it gives" (see
 
 // A trainer's file whose last feature is categorical, and has labels that could be taken for codes.
 fn labeled_file(constraints: [Int]) -> Text {
-  trainer.Model { constraints: constraints + [0], trees: [] }.file()
-    .replace("[-2000:1.0000000000000001e+300]\n", "0:1\n")
-    .replace("pandas_categorical:null", "pandas_categorical:[[1, 0]]")
+  trainer.Model {
+    constraints: constraints + [0],
+    trees: [],
+    categorical: [constraints.size],
+  }.file().replace("pandas_categorical:null", "pandas_categorical:[[1, 0]]")
 }
 
 // Returns what the last feature's cells have to be, or else why the file is refused.

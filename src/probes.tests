@@ -1,9 +1,4 @@
-import ./forest { Feature, Split, Tree }
-
-fn one_split_on(feature: Size) -> Tree {
-  split = Split { feature, test: :at_most(1.5, true, false), left: 1, right: 2 }
-  Tree { nodes: [:split(split), :leaf(0.0), :leaf(1.0)] }
-}
+import ./forest { Feature, one_split }
 
 test "each feature is missing in some row, and has a value in another if any split uses it" (
   last_feature: u8,
@@ -12,7 +7,7 @@ test "each feature is missing in some row, and has a value in another if any spl
   width = Int(last_feature) + 1
   rows = rows_for(Forest {
     features: List.filled(width, Feature { name: "a", constraint: :free }),
-    trees: choices.map(choice => one_split_on(Int(choice) % width)),
+    trees: choices.map(choice => one_split(Int(choice) % width)),
   })
 
   for feature in 0..width { expect rows.any(row => row[feature] is none) }

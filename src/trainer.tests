@@ -19,7 +19,15 @@ const thresholds: List<Text> = [
 // A child is a split's number, or -1 for leaf 0, -2 for leaf 1 and so on.
 pub data Split { feature: Size, threshold: Text, decision_type: u8, left: Int, right: Int }
 pub data Tree { splits: List<Split>, leaves: List<F64> }
-pub data Model { constraints: List<Int>, trees: List<Tree> }
+
+// The features in `categorical` are categorical by their entries in `feature_infos` alone.
+pub data Model { constraints: List<Int>, trees: List<Tree>, categorical: List<Int> = [] }
+
+// A tree of one split, on feature 0.
+pub fn stump(threshold: Str, decision_type: u8, left: F64, right: F64) -> Tree {
+  split = Split { feature: 0, threshold, decision_type, left: -1, right: -2 }
+  Tree { splits: [split], leaves: [left, right] }
+}
 
 pub fn number(text: Str) -> F64 {
   if text == "inf" { F64.infinity() } else { text.to_float() else panic("that isn't a number") }
@@ -131,6 +139,11 @@ fn Tree.section(self, position: Int) -> Text {
     + "is_linear=0\nshrinkage=0.1\n\n\n"
 }
 
+// The trainer lists a categorical feature's codes, and gives any other's lowest and highest values.
+fn Model.feature_info(self, feature: Int) -> Text {
+  if @categorical.has(feature) { "0:1" } else { "[-2000:1.0000000000000001e+300]" }
+}
+
 pub fn Model.file(self) -> Text {
   signs = @constraints.map(sign => "{sign}")
   sections = List.filled_by(@trees.size, position => @trees[position].section(position))
@@ -138,7 +151,7 @@ pub fn Model.file(self) -> Text {
     + "max_feature_idx={signs.size - 1}\nobjective=binary sigmoid:1\n"
     + field("feature_names", List.filled_by(signs.size, position => "Column_{position}"))
     + field("monotone_constraints", signs)
-    + field("feature_infos", signs.map(_ => "[-2000:1.0000000000000001e+300]"))
+    + field("feature_infos", List.filled_by(signs.size, feature => @feature_info(feature)))
     + field("tree_sizes", sections.map(section => "{section.size}"))
     + "\n{sections.join("")}end of trees\n\nfeature_importances:\nColumn_0=7\n\n"
     + "parameters:\n[boosting: gbdt]\n[monotone_constraints: {signs.join(",")}]\n"
