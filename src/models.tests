@@ -88,7 +88,6 @@ fn is_meant_by(words: Str, from: F64, to: F64) -> Bool {
     ["above", limit] => from <= trainer.number(limit) < to
     ["to", "zero"] => sketches.is_zero(to)
     ["from", "zero"] => sketches.is_zero(from)
-    ["to", limit] => to == trainer.number(limit)
     ["to", limit, "or", "below"] => to <= trainer.number(limit) < from
     else => panic("unknown words: {words}")
   }
