@@ -103,9 +103,9 @@ test "if the library scores a model wrongly as it's loaded, nothing is served" w
 type Operation = open | forest | predict
 
 // The real library, except that one operation always crashes on a model that has five features.
-type CrashingLibrary { at: Operation }
+type CrashesOnOneModel { at: Operation }
 
-CrashingLibrary is Library {
+CrashesOnOneModel is Library {
   fn open(self, file: [u8]) -> Library.open {
     if @at == :open and file.contains("max_feature_idx=4") { panic("crashed") }
     Ensemble.open(file)
@@ -127,7 +127,7 @@ test "wherever the library crashes on one model, the others keep their verdicts 
     with scenarios {
   sim.allow_panics(10)
   files = each("m credit.txt unfair.txt", "credit.txt m unfair.txt", "credit.txt unfair.txt m")
-  with Library = CrashingLibrary { at: each(Operation.all) } {
+  with Library = CrashesOnOneModel { at: each(Operation.all) } {
     with_tool(() => {
       scenarios.write_file("m", trainer.Model { constraints: [0, 0, 0, 0, 0], trees: [] }.file())
       checked = run_command("check {files}")
@@ -148,26 +148,21 @@ test "wherever the library crashes on one model, the others keep their verdicts 
   }
 }
 
-// What a server of both example models answers to one line.
-fn answer_to(line: Str) -> Text {
-  result = run_command("serve credit.txt unfair.txt", input: "{line}\n")
-  expect result.exit_code == 0
-  result.stdout.trim_suffix("\n")
-}
-
-fn answer_for_rows(rows: Str) -> Text { answer_to(`{"model":"credit.txt","rows":` + rows + "}") }
-
 test "serve scores each row of a batch, where null is a missing feature" with scenarios {
   with_tool(() => {
-    expect answer_for_rows("[[30000,0,22],[95000,null,40]]") == `{"scores":[567.5,661.25]}`
-    expect answer_for_rows("[]") == `{"scores":[]}`
+    expect answer_of(credit, "[[30000,0,22],[95000,null,40]]") == `{"scores":[567.5,661.25]}`
+    expect answer_of(credit, "[]") == `{"scores":[]}`
   })
 }
 
 test "a refused model is never used" with scenarios {
   with_tool(() => {
     request = `{"model":"unfair.txt","rows":[[1,2,3]]}`
-    expect answer_to(request) == "\{\"error\":\"unfair.txt was refused: {unfair_reason}\"}"
+    expect run_command("serve credit.txt unfair.txt", input: request) == CommandResult {
+      stdout: "\{\"error\":\"unfair.txt was refused: {unfair_reason}\"}\n",
+      stderr: "{credit_verdict}unfair.txt: refused: {unfair_reason}\n",
+    }
+
     expect run_command("serve unfair.txt", input: request) == CommandResult {
       exit_code: 1,
       stderr: "unfair.txt: refused: {unfair_reason}\nscorer: there's no model to serve\n",
@@ -175,19 +170,26 @@ test "a refused model is never used" with scenarios {
   })
 }
 
-test "a bad request gets an error and no scores" with scenarios {
+test "a batch with a bad row gets an error and no scores" with scenarios {
   with_tool(() => {
-    expect answer_for_rows("[[1,2,3],[1,2],[1,2,3,4]]")
+    expect answer_of(credit, "[[1,2,3],[1,2],[1,2,3,4]]")
       == `{"error":"row 1 has 2 features, but the model takes 3"}`
     for cell in [`"Infinity"`, `"NaN"`, "1e999", `"22"`, "true", "[3]"] {
-      expect answer_for_rows("[[1,2,3],[1,{cell},{cell}],[1]]")
+      expect answer_of(credit, "[[1,2,3],[1,{cell},{cell}],[1]]")
         == `{"error":"row 1, feature 1 (debt): not a number"}`
     }
+  })
+}
 
-    expect answer_to(`{"model":"x","rows":[]}`) == `{"error":"there's no model x"}`
-    for line in ["", "[", `{"model":"credit.txt"}`, `{"model":"credit.txt","rows":[[1,2,[3,]]]}`] {
-      expect answer_to(line).starts_with(`{"error":"bad request: `)
-    }
+test "a line that's malformed, or names no model of the server's, gets an error" with scenarios {
+  malformed = ["", "[", `{"model":"credit.txt"}`, `{"model":"credit.txt","rows":[[1,2,[3,]]]}`]
+  input = request_for("x", []) + malformed.join("\n") + "\n"
+  with_tool(() => {
+    result = run_command("serve credit.txt unfair.txt", input)
+    answers = result.stdout.lines()
+    expect result.exit_code == 0 and answers.size == 1 + malformed.size
+    expect answers[0] == `{"error":"there's no model x"}`
+    expect answers[1..].all(line => line.starts_with(`{"error":"bad request: `))
   })
 }
 
@@ -302,7 +304,9 @@ test "the lowest misused feature is named, for its constraint first, and before 
 // What a server of one model answers to a batch.
 fn answer_of(file: Str, rows: Str) -> Text {
   scenarios.write_file("m", file)
-  run_command("serve m", input: `{"model":"m","rows":` + rows + "}").stdout.trim_suffix("\n")
+  result = run_command("serve m", input: `{"model":"m","rows":` + rows + "}")
+  expect result.exit_code == 0
+  result.stdout.trim_suffix("\n")
 }
 
 test "a model with no labels is served by code" with scenarios {
@@ -726,9 +730,9 @@ Outage is Health {
 }
 
 // The real library, except that `predict` crashes during an outage, and on an age of 666.
-type FailingLibrary {}
+type CrashesOnSomeBatches {}
 
-FailingLibrary is Library {
+CrashesOnSomeBatches is Library {
   fn open(self, file: [u8]) -> Library.open { Ensemble.open(file) }
   fn forest(self, ensemble: Ensemble) -> Library.forest { ensemble.forest() }
 
@@ -752,7 +756,7 @@ test "however the library fails, a server stays up exactly if it gets its models
     .join("")
   failed = `{"error":"the tree library failed"}`
   expected = crashes.map(is_bad => if is_bad { failed } else { `{"scores":[567.5]}` })
-  with Health = Outage { start, length }, Library = FailingLibrary {} {
+  with Health = Outage { start, length }, Library = CrashesOnSomeBatches {} {
     with_tool(() => {
       result = run_command("serve credit.txt", input)
       answers = result.stdout.lines()
