@@ -203,27 +203,49 @@ test "each line is answered before the next is sent, even after a bad one" with 
   })
 }
 
-// The same rows for each level of the first feature, from the lowest level to the highest.
-fn rising_rows() -> List<List<F64?>> { sketches.all_rows().filter(row => row[0] is not none) }
+// Whether no value is lower than the one for the same row at the level before. The rows have to be
+// in the order of `sketches.all_rows`.
+fn never_falls(values: [F64], level_count: Size) -> Bool {
+  stride = values.size / level_count
+  every at in stride..values.size { values[at - stride] <= values[at] }
+}
+
+// Serves the trees with feature 0 increasing. They have to be refused if any of them falls, and
+// otherwise give each row its plain score, which never falls.
+fn expect_no_served_fall(trees: [sketches.Sketch], categorical: [Int], levels: [F64]) {
+  rows = sketches.all_rows(categorical, levels).filter(row => row[0] is not none)
+  scenarios.write_file("m", sketches.model_file([1, 0, 0], trees))
+  result = run_command("serve m", input: request_for("m", rows))
+  if trees.all(tree => never_falls(rows.map(row => tree.value(row)), levels.size)) {
+    scores = scores_in(result.stdout)
+    expect scores == rows.map(row => sketches.score(trees, row))
+    expect never_falls(scores, levels.size)
+  } else {
+    expect result.exit_code == 1
+      and result.stdout == ""
+      and result.stderr.starts_with("m: refused: tree")
+  }
+}
 
 test "a served score is the plain one, and never falls as an increasing feature rises" (seed: u32)
     with scenarios {
-  var rng = random.new(seed), trees = List<sketches.Sketch>()
-  for _ in 0..2 { trees.push(sketches.random_tree(edit rng, 3)) }
-  rows = rising_rows()
-  with_tool(() => {
-    scenarios.write_file("m", sketches.model_file([1, 0, 0], trees))
-    result = run_command("serve m", input: `{"model":"m","rows":` + json.encode(rows) + "}")
-    if result.stderr.starts_with("m: refused: tree") {
-      expect result.exit_code == 1 and result.stdout == ""
-      return
-    }
+  var rng = random.new(seed)
+  trees = List.filled_by(2, _ => sketches.random_tree(edit rng, 3))
+  with_tool(() => expect_no_served_fall(trees, [], sketches.levels))
+}
 
-    scores = json.parse(result.stdout).at("scores").decode<List<F64>>()
-    expect scores == rows.map(row => sketches.score(trees, row))
-    stride = rows.size / sketches.levels.size
-    for at in stride..rows.size { expect scores[at - stride] <= scores[at] }
-  })
+test "whatever a row's categories, its score is the plain one, and never falls" (seed: u32)
+    with scenarios {
+  var rng = random.new(seed)
+  trees = List.filled_by(2, _ => sketches.random_tree(edit rng, 3, [1, 2]))
+  with_tool(() => expect_no_served_fall(trees, [1, 2], sketches.levels))
+}
+
+test "no served score falls as an increasing feature rises through zero" (seed: u32)
+    with scenarios {
+  var rng = random.new(seed)
+  tree = sketches.random_tree(edit rng, 2).with_zero_splits(edit rng)
+  with_tool(() => expect_no_served_fall([tree], [], sketches.fine_levels))
 }
 
 fn request_for(model: Str, rows: List<List<F64?>>) -> Text {
@@ -336,26 +358,6 @@ test "the first bad row is reported, for its width or else its lowest bad featur
     ] {
       expect answer_of(regions, rows) == "\{\"error\":\"{error}\"}"
     }
-  })
-}
-
-test "whatever a row's categories, its score is the plain one, and never falls" (seed: u32)
-    with scenarios {
-  var rng = random.new(seed), trees = List<sketches.Sketch>()
-  for _ in 0..2 { trees.push(sketches.random_tree(edit rng, 3, [1, 2])) }
-  rows = sketches.all_rows([1, 2]).filter(row => row[0] is not none)
-  with_tool(() => {
-    scenarios.write_file("m", sketches.model_file([1, 0, 0], trees))
-    result = run_command("serve m", input: request_for("m", rows))
-    if result.stderr.starts_with("m: refused: tree") {
-      expect result.exit_code == 1 and result.stdout == ""
-      return
-    }
-
-    scores = scores_in(result.stdout)
-    expect scores == rows.map(row => sketches.score(trees, row))
-    stride = rows.size / sketches.levels.size
-    for at in stride..rows.size { expect scores[at - stride] <= scores[at] }
   })
 }
 
@@ -646,27 +648,6 @@ test "a decision type above 11 is refused" with scenarios {
     expect verdict_on(
       trainer.Model { constraints: [1], trees: [stump("50000", 12, 1.0, 2.0)] }.file()
     ) == "m: refused: tree 0: split 0: decision_type can't be 12\n"
-  })
-}
-
-test "no served score falls as an increasing feature rises through zero" (seed: u32)
-    with scenarios {
-  var rng = random.new(seed)
-  tree = sketches.random_tree(edit rng, 2).with_zero_splits(edit rng)
-  rows = sketches.all_rows([], sketches.fine_levels).filter(row => row[0] is not none)
-  with_tool(() => {
-    scenarios.write_file("m", sketches.model_file([1, 0, 0], [tree]))
-    result = run_command("serve m", input: request_for("m", rows))
-    expected = rows.map(row => tree.value(row))
-    stride = rows.size / sketches.fine_levels.size
-    never_falls = every at in stride..rows.size { expected[at - stride] <= expected[at] }
-    if never_falls {
-      expect scores_in(result.stdout) == expected
-    } else {
-      expect result.exit_code == 1
-        and result.stdout == ""
-        and result.stderr.starts_with("m: refused: tree")
-    }
   })
 }
 
