@@ -1,22 +1,21 @@
-// These tests run the real main and the real library, on a simulated machine.
+// The commands and their exit codes, and the helpers for each subject's tests of them. Those run
+// the real main and the real library, on a simulated machine.
 import json
 import random
-import sim
 import server/scenarios { CommandResult, becomes_true, run_command, start_command }
-import ./library { Ensemble }
 import ./sketches
 import ./trainer { stump }
 
-const credit: Str = embed "../examples/credit.txt"
-const unfair: Str = embed "../examples/unfair.txt"
-const regions: Str = embed "../examples/regions.txt"
-const premium: Str = embed "../examples/premium.txt"
-const sparse: Str = embed "../examples/sparse.txt"
+pub const credit: Str = embed "../examples/credit.txt"
+pub const unfair: Str = embed "../examples/unfair.txt"
+pub const regions: Str = embed "../examples/regions.txt"
+pub const premium: Str = embed "../examples/premium.txt"
+pub const sparse: Str = embed "../examples/sparse.txt"
 
-const credit_verdict = "credit.txt: accepted: 2 trees; increasing: income; decreasing: debt\n"
-const unfair_reason = "tree 1, split 1, feature 0 (income): raising it above 90000 can lower the tree's output from 4 to 3.5"
+pub const credit_verdict = "credit.txt: accepted: 2 trees; increasing: income; decreasing: debt\n"
+pub const unfair_reason = "tree 1, split 1, feature 0 (income): raising it above 90000 can lower the tree's output from 4 to 3.5"
 
-fn with_tool(scene: fn()) {
+pub fn with_tool(scene: fn()) {
   scenarios.run(
     main,
     autostart: false,
@@ -24,6 +23,35 @@ fn with_tool(scene: fn()) {
     scene,
   )
 }
+
+// What `check` prints for one model.
+pub fn verdict_on(file: Str) -> Text {
+  scenarios.write_file("m", file)
+  run_command("check m").stdout
+}
+
+// What a server of one model answers to a batch.
+pub fn answer_of(file: Str, rows: Str) -> Text {
+  scenarios.write_file("m", file)
+  result = run_command("serve m", input: `{"model":"m","rows":` + rows + "}")
+  expect result.exit_code == 0
+  result.stdout.trim_suffix("\n")
+}
+
+pub fn request_for(model: Str, rows: List<List<F64?>>) -> Text {
+  "\{\"model\":\"{model}\",\"rows\":{json.encode(rows)}}\n"
+}
+
+pub fn scores_in(answer: Str) -> List<F64> { json.parse(answer).at("scores").decode<List<F64>>() }
+
+// A model of income and region, whose second tree has these lines.
+pub fn model_with(tree: [Str]) -> Text {
+  regions.cut_text("Tree=0").0
+    + "Tree=0\nnum_leaves=1\nleaf_value=0.5\nTree=1\n{tree.join("\n")}\nend of trees\n"
+}
+
+// The file with `line` in place of its line of labels.
+pub fn with_labels(file: Str, line: Str) -> Text { file.cut_text("pandas_categorical:").0 + line }
 
 test "check gives each model's verdict, and exits with 1 if any is refused" with scenarios {
   with_tool(() => {
@@ -33,11 +61,6 @@ test "check gives each model's verdict, and exits with 1 if any is refused" with
       stdout: "unfair.txt: refused: {unfair_reason}\n{credit_verdict}",
     }
   })
-}
-
-fn verdict_on(file: Str) -> Text {
-  scenarios.write_file("m", file)
-  run_command("check m").stdout
 }
 
 test "verdicts on a decreasing feature, a damaged file and a model with no constraints"
@@ -77,75 +100,6 @@ test "a missing file or a wrong command line exits with 2" with scenarios {
       == CommandResult { exit_code: 2, stderr: "scorer: \"x\": no such file or folder\n" }
     expect run_command("check").exit_code == 2
   })
-}
-
-test "if the library fails on the only good model, the server exits with 2" with scenarios {
-  with_tool(() => {
-    Library.forest.answer_next(:malformed)
-    expect run_command("serve credit.txt unfair.txt", input: request_for("credit.txt", []))
-      == CommandResult {
-        exit_code: 2,
-        stderr: "credit.txt: not loaded: the tree library failed\nunfair.txt: refused: {unfair_reason}\n"
-          + "scorer: there's no model to serve\n",
-      }
-  })
-}
-
-test "if the library scores a model wrongly as it's loaded, nothing is served" with scenarios {
-  with_tool(() => {
-    Library.predict.answer_next(:ok(List.filled(32, 0.0)))
-    scenarios.write_file("m", credit)
-    expect run_command("serve m credit.txt", input: request_for("credit.txt", []))
-      == CommandResult { exit_code: 2, stderr: "scorer: m: the tree library scores it wrongly\n" }
-  })
-}
-
-type Operation = open | forest | predict
-
-// The real library, except that one operation always crashes on a model that has five features.
-type CrashesOnOneModel { at: Operation }
-
-CrashesOnOneModel is Library {
-  fn open(self, file: [u8]) -> Library.open {
-    if @at == :open and file.contains("max_feature_idx=4") { panic("crashed") }
-    Ensemble.open(file)
-  }
-
-  fn forest(self, ensemble: Ensemble) -> Library.forest {
-    answer = ensemble.forest()
-    if @at == :forest and answer is :ok(found) and found.features.size == 5 { panic("crashed") }
-    answer
-  }
-
-  fn predict(self, ensemble: Ensemble, cells: [F64], row_count: Size) -> Library.predict {
-    if @at == :predict and cells.size == 5 * row_count { panic("crashed") }
-    ensemble.predict(cells, row_count)
-  }
-}
-
-test "wherever the library crashes on one model, the others keep their verdicts and scores"
-    with scenarios {
-  sim.allow_panics(10)
-  files = each("m credit.txt unfair.txt", "credit.txt m unfair.txt", "credit.txt unfair.txt m")
-  with Library = CrashesOnOneModel { at: each(Operation.all) } {
-    with_tool(() => {
-      scenarios.write_file("m", trainer.Model { constraints: [0, 0, 0, 0, 0], trees: [] }.file())
-      checked = run_command("check {files}")
-      expect checked.exit_code == 2
-        and checked.stdout.lines().sorted() == [
-          credit_verdict.trim(),
-          "m: not loaded: the tree library failed",
-          "unfair.txt: refused: {unfair_reason}",
-        ]
-
-      input = request_for("m", []) + request_for("credit.txt", [[30000.0, 0.0, 22.0]])
-      expect run_command("serve {files}", input) == CommandResult {
-        stdout: `{"error":"m wasn't loaded: the tree library failed"}`
-          + "\n\{\"scores\":[567.5]}\n",
-        stderr: checked.stdout,
-      }
-    })
-  }
 }
 
 test "serve scores each row of a batch, where null is a missing feature" with scenarios {
@@ -248,12 +202,6 @@ test "no served score falls as an increasing feature rises through zero" (seed: 
   with_tool(() => expect_no_served_fall([tree], [], sketches.fine_levels))
 }
 
-fn request_for(model: Str, rows: List<List<F64?>>) -> Text {
-  "\{\"model\":\"{model}\",\"rows\":{json.encode(rows)}}\n"
-}
-
-fn scores_in(answer: Str) -> List<F64> { json.parse(answer).at("scores").decode<List<F64>>() }
-
 test "a trainer's models are each served with their own scores, in a batch or row by row" (
   seed: u32,
 ) with scenarios {
@@ -323,14 +271,6 @@ test "the lowest misused feature is named, for its constraint first, and before 
   })
 }
 
-// What a server of one model answers to a batch.
-fn answer_of(file: Str, rows: Str) -> Text {
-  scenarios.write_file("m", file)
-  result = run_command("serve m", input: `{"model":"m","rows":` + rows + "}")
-  expect result.exit_code == 0
-  result.stdout.trim_suffix("\n")
-}
-
 test "a model with no labels is served by code" with scenarios {
   with_tool(() => {
     expect verdict_on(regions)
@@ -359,12 +299,6 @@ test "the first bad row is reported, for its width or else its lowest bad featur
       expect answer_of(regions, rows) == "\{\"error\":\"{error}\"}"
     }
   })
-}
-
-// A model of income and region, whose second tree has these lines.
-fn model_with(tree: [Str]) -> Text {
-  regions.cut_text("Tree=0").0
-    + "Tree=0\nnum_leaves=1\nleaf_value=0.5\nTree=1\n{tree.join("\n")}\nend of trees\n"
 }
 
 test "a fall is refused exactly when one region takes both rows to its leaves" with scenarios {
@@ -442,8 +376,6 @@ test "a label such as NaN is a label, and not a missing value" with scenarios {
       == `{"scores":[103,203]}`
   })
 }
-
-fn with_labels(file: Str, line: Str) -> Text { file.cut_text("pandas_categorical:").0 + line }
 
 test "with any other count of lists, null or no line, a model is served by code" with scenarios {
   line = each(
@@ -694,65 +626,6 @@ test "a file may end with its trees or its parameters, and a numeric one anywher
     expect verdict_on(cut_after(credit, "1,-1,0]\nend of"))
       == credit_verdict.replace("credit.txt", "m")
   })
-}
-
-port Health {
-  is_down_for_call() -> Bool
-}
-
-// It starts after some calls, and lasts for `length` more, or else for good.
-shared type Outage { start: Size, length: Size?, calls: Size = 0 }
-
-Outage is Health {
-  fn is_down_for_call(edit self) -> Bool {
-    @calls += 1
-    @calls > @start and not (@length is some(length) and @calls > @start + length)
-  }
-}
-
-// The real library, except that `predict` crashes during an outage, and on an age of 666.
-type CrashesOnSomeBatches {}
-
-CrashesOnSomeBatches is Library {
-  fn open(self, file: [u8]) -> Library.open { Ensemble.open(file) }
-  fn forest(self, ensemble: Ensemble) -> Library.forest { ensemble.forest() }
-
-  fn predict(self, ensemble: Ensemble, cells: [F64], row_count: Size) -> Library.predict {
-    if Health.is_down_for_call() or cells.has(666.0) { panic("crashed") }
-    ensemble.predict(cells, row_count)
-  }
-}
-
-test "however the library fails, a server stays up exactly if it gets its models back" (seed: u32)
-    with scenarios {
-  sim.allow_panics(100)
-  var rng = random.new(seed)
-
-  // The first call is for the trial rows, and each batch makes at least one more.
-  crashes = List.filled_by(6, _ => rng.chance(0.25))
-  start = 1 + rng.below(crashes.size)
-  length: Size? = each(none, some(rng.below(15)))
-  input = crashes
-    .map(is_bad => request_for("credit.txt", [[30000.0, 0.0, if is_bad { 666.0 } else { 22.0 }]]))
-    .join("")
-  failed = `{"error":"the tree library failed"}`
-  expected = crashes.map(is_bad => if is_bad { failed } else { `{"scores":[567.5]}` })
-  with Health = Outage { start, length }, Library = CrashesOnSomeBatches {} {
-    with_tool(() => {
-      result = run_command("serve credit.txt", input)
-      answers = result.stdout.lines()
-      spoiled = List.filled_by(answers.size, at => at).filter(at => answers[at] != expected[at])
-
-      // An outage costs one batch at most, and no batch gets a wrong score.
-      expect spoiled.size <= 1 and spoiled.all(at => answers[at] == failed)
-      if length is none {
-        expect result.exit_code == 2 and answers.last() == failed
-        expect result.stderr.contains("\nscorer: credit.txt is lost: ")
-      } else {
-        expect result.exit_code == 0 and answers.size == crashes.size
-      }
-    })
-  }
 }
 
 test "a tab in a feature's name is replaced in a verdict, and escaped in an answer" with scenarios {
