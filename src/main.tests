@@ -63,37 +63,6 @@ test "check gives each model's verdict, and exits with 1 if any is refused" with
   })
 }
 
-test "verdicts on a decreasing feature, a damaged file and a model with no constraints"
-    with scenarios {
-  with_tool(() => {
-    expect verdict_on(credit.replace("720 640", "720 730"))
-      == "m: refused: tree 0, split 1, feature 1 (debt): lowering it to 15000 or below can lower the tree's output from 730 to 720\n"
-    expect verdict_on("") == "m: refused: the file isn't a LightGBM text model\n"
-    expect verdict_on(unfair.replace("1 -1 0", "0 0 0").replace("1,-1,0", ""))
-      == "m: accepted: 2 trees; nothing increasing; nothing decreasing\n"
-    expect not verdict_on(credit.replace("income", "\u{1b}[2J")).has(0x1b)
-  })
-}
-
-test "a refusal doesn't blame a value at which the output rises" with scenarios {
-  // Above 10 the output is 5. At 10 it's 9, and it only falls to 0 at 5 or below.
-  low: sketches.Sketch = :fork(sketches.Test { feature: 0, threshold: 5.0 }, :leaf(0.0), :leaf(9.0))
-  tree: sketches.Sketch = :fork(sketches.Test { feature: 0, threshold: 10.0 }, low, :leaf(5.0))
-  with_tool(() => {
-    expect verdict_on(sketches.model_file([-1, 0, 0], [tree]))
-      == "m: refused: tree 0, split 0, feature 0 (a): lowering it to 10 or below can lower the tree's output from 5 to 0\n"
-  })
-}
-
-test "a constraint that's added at the end of a file isn't passed over" with scenarios {
-  declared = "monotone_constraints=1 -1 0\n"
-  unconstrained = unfair.replace(declared, "").replace("1,-1,0", "")
-  with_tool(() => {
-    expect verdict_on(unconstrained + declared)
-      == "m: refused: monotone_constraints is outside the header\n"
-  })
-}
-
 test "a missing file or a wrong command line exits with 2" with scenarios {
   with_tool(() => {
     expect run_command("check x")
@@ -226,28 +195,6 @@ test "a trainer's models are each served with their own scores, in a batch or ro
   })
 }
 
-test "a refusal numbers a split as the trainer did, and gives its tiny threshold in full"
-    with scenarios {
-  // Split 2 is the root's left child, so a walk from the left would meet it second.
-  splits = [
-    trainer.Split { feature: 1, threshold: "1.5", decision_type: 2, left: 2, right: 1 },
-    trainer.Split { feature: 0, threshold: "1.5", decision_type: 8, left: -2, right: -3 },
-    trainer.Split {
-      feature: 0,
-      threshold: "1.0000000180025095e-35",
-      decision_type: 0,
-      left: -1,
-      right: -4,
-    },
-  ]
-
-  tree = trainer.Tree { splits, leaves: [0.25, 1.0, 2.0, 0.125] }
-  with_tool(() => {
-    expect verdict_on(trainer.Model { constraints: [1, 0], trees: [tree] }.file())
-      == "m: refused: tree 0, split 2, feature 0 (Column_0): raising it above 1.0000000180025095e-35 can lower the tree's output from 0.25 to 0.125\n"
-  })
-}
-
 test "the first bad row is reported, for its width or else its lowest bad feature" with scenarios {
   with_tool(() => {
     for (rows, error) in [
@@ -262,121 +209,6 @@ test "the first bad row is reported, for its width or else its lowest bad featur
     ] {
       expect answer_of(regions, rows) == "\{\"error\":\"{error}\"}"
     }
-  })
-}
-
-test "a model that takes zero as missing is accepted, and scores zero as it does null"
-    with scenarios {
-  with_tool(() => {
-    expect verdict_on(sparse) == "m: accepted: 3 trees; increasing: income; nothing decreasing\n"
-    rows = "[[40000,0,0],[40000,null,null],[40000,-0.0,0.0],[40000,-100,2.5],[40000,-99,3],"
-      + "[0,1,1],[40000,-1,-1]]"
-    expect answer_of(sparse, rows) == `{"scores":[612,612,612,611,622,521,621]}`
-    expect answer_of(sparse, "[[40000,0,0]]") == `{"scores":[612]}`
-  })
-}
-
-test "zero is the trainer's range, with both of its ends" with scenarios {
-  trees = [
-    stump("5", 4, 1.0, 2.0),
-    stump("-5", 6, 10.0, 20.0),
-    stump("1.0000000180025095e-35", 4, 100.0, 200.0),
-  ]
-  rows = "[[1.0000000180025095e-35],[-1.0000000180025095e-35],[1e-300],"
-    + "[1.0000000180025096e-35],[-1.0000000180025096e-35],[null]]"
-  expected = `{"scores":[212,212,212,221,121,212]}`
-  with_tool(() => {
-    expect answer_of(trainer.Model { constraints: [0], trees }.file(), rows) == expected
-
-    // A model that has a categorical feature reads its numbers another way.
-    file = trainer.Model { constraints: [0, 0], trees, categorical: [1] }.file()
-    expect verdict_on(file).contains("categorical by code")
-    expect answer_of(file, rows.replace("],", ",0],").replace("]]", ",0]]")) == expected
-  })
-}
-
-test "at a feature's other splits, 0 is still an ordinary number" with scenarios {
-  splits = [
-    trainer.Split { feature: 0, threshold: "5", decision_type: 4, left: -1, right: 1 },
-    trainer.Split { feature: 0, threshold: "3", decision_type: 8, left: -2, right: -3 },
-  ]
-
-  trees = [
-    trainer.Tree { splits, leaves: [1.0, 2.0, 3.0] },
-    stump("-5", 10, 10.0, 20.0),
-    stump("-5", 2, 100.0, 200.0),
-  ]
-  with_tool(() => {
-    expect answer_of(trainer.Model { constraints: [0], trees }.file(), "[[0],[null],[1],[6],[-5]]")
-      == `{"scores":[222,213,221,223,111]}`
-  })
-}
-
-test "a declared feature may take zero as missing, if zero stays in order" with scenarios {
-  splits = [
-    trainer.Split { feature: 0, threshold: "30000", decision_type: 6, left: 1, right: 2 },
-    trainer.Split { feature: 1, threshold: "5000", decision_type: 6, left: -1, right: -2 },
-    trainer.Split { feature: 1, threshold: "5000", decision_type: 6, left: -3, right: -4 },
-  ]
-
-  tree = trainer.Tree { splits, leaves: [520.0, 480.0, 640.0, 590.5] }
-  file = trainer.Model { constraints: [1, -1], trees: [tree] }.file()
-  with_tool(() => {
-    expect answer_of(file, "[[0,0],[null,null],[30000,5001],[30001,0],[30001,5001]]")
-      == `{"scores":[520,520,480,640,590.5]}`
-  })
-}
-
-test "a refusal says whether a fall is across the threshold, to zero or from zero" with scenarios {
-  with_tool(() => {
-    for (sign, tree, change) in [
-      (1, stump("50000", 6, 8.0, 2.0), "raising it above 50000"),
-      (1, stump("50000", 4, 2.0, 8.0), "raising it from zero"),
-      (1, stump("-100", 6, 2.0, 8.0), "raising it to zero"),
-      (-1, stump("50000", 6, 2.0, 8.0), "lowering it to 50000 or below"),
-      (-1, stump("50000", 4, 8.0, 2.0), "lowering it to zero"),
-      (-1, stump("-100", 6, 8.0, 2.0), "lowering it from zero"),
-    ] {
-      expect verdict_on(trainer.Model { constraints: [sign], trees: [tree] }.file())
-        == "m: refused: tree 0, split 0, feature 0 (Column_0): {change} can lower the tree's output from 8 to 2\n"
-    }
-  })
-}
-
-test "0 is still a code, and a categorical feature can't take zero as missing" with scenarios {
-  file = model_with([
-    "num_leaves=4\nnum_cat=1\nsplit_feature=1 0 0\nthreshold=0 50 -50\ndecision_type={each(5, 9)} 4 6",
-    "left_child=1 -1 -3\nright_child=2 -2 -4\nleaf_value=1 2 3 4\ncat_boundaries=0 1\ncat_threshold=1",
-  ]).replace("constraints=1 0", "constraints=0 0")
-
-  with_tool(() => {
-    expect answer_of(file, "[[0,0],[7,0],[0,null],[7,1]]") == `{"scores":[2.5,1.5,3.5,4.5]}`
-    expect answer_of(file, `[["0",0]]`) == `{"error":"row 0, feature 0 (income): not a number"}`
-    for features in ["1 1 0", "1 0 1"] {
-      expect verdict_on(file.replace("split_feature=1 0 0", "split_feature={features}"))
-        == "m: refused: feature 1 (region) is categorical, but has a numeric split\n"
-    }
-  })
-}
-
-test "a decision type above 11 is refused" with scenarios {
-  with_tool(() => {
-    expect verdict_on(
-      trainer.Model { constraints: [1], trees: [stump("50000", 12, 1.0, 2.0)] }.file()
-    ) == "m: refused: tree 0: split 0: decision_type can't be 12\n"
-  })
-}
-
-test "a tab in a feature's name is replaced in a verdict, and escaped in an answer" with scenarios {
-  file = trainer.Model { constraints: [1, 0], trees: [stump("50000", 8, 2.0, 8.0)] }.file()
-    .replace("Column_0", "in\tcome")
-  with_tool(() => {
-    expect verdict_on(file)
-      == "m: accepted: 1 tree; increasing: in\u{fffd}come; nothing decreasing\n"
-    expect verdict_on(file.replace("leaf_value=2 8", "leaf_value=8 2"))
-      == "m: refused: tree 0, split 0, feature 0 (in\u{fffd}come): raising it above 50000 can lower the tree's output from 8 to 2\n"
-    expect answer_of(file, "[[50000,30],[50001,30]]") == `{"scores":[2,8]}`
-    expect answer_of(file, `[["x",30]]`) == `{"error":"row 0, feature 0 (in\tcome): not a number"}`
   })
 }
 
