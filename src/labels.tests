@@ -47,6 +47,15 @@ test "labels that a float can't tell apart keep their own codes" with scenarios 
   })
 }
 
+test "a fraction is only the label that has its exact value" with scenarios {
+  file = premium.replace("[10, 20, 1]", "[10, 0.1, 1]")
+  with_tool(() => {
+    expect answer_of(file, "[[null,0,1e-1,null]]") == `{"scores":[300.5]}`
+    expect answer_of(file, "[[null,0,{each("0.10000000000000001", `"0.1"`)},null]]")
+      == `{"error":"row 0, feature 2 (group): not a label"}`
+  })
+}
+
 test "a label such as NaN is a label, and not a missing value" with scenarios {
   with_tool(() => {
     expect answer_of(premium.replace(`"north"`, `"NaN"`), `[["NaN",0,10,null],[null,0,10,null]]`)
@@ -136,6 +145,28 @@ test "by label, each code in a set needs a label, and a label needn't be in any 
       premium.replace("20, 1]", `20, 1, "1", true]`),
       `[[null,0,"1",null],[null,0,true,null]]`,
     ) == `{"scores":[200.5,200.5]}`
+  })
+}
+
+test "a misused feature is refused before bad labels are, and those before a fall" with scenarios {
+  falls = premium.replace("100 180", "180 100")
+  misused = falls.replace("=0 1 0 0", "=1 1 0 0").replace("0,1,0,0", "")
+  with_tool(() => {
+    for (file, reason) in [
+      (
+        misused.replace("south", "north"),
+        "feature 0 (region) is categorical, but has a constraint",
+      ),
+      (falls.replace("20, 1]", "20, 2e1]"), "pandas_categorical has a label twice in one list"),
+      (falls + "pandas_categorical:null\n", "pandas_categorical is given twice"),
+      (falls.replace(`, "Z\u00fcrich"`, ""), "feature 0 (region) has no label for code 2"),
+      (
+        falls,
+        "tree 0, split 1, feature 1 (claims): raising it above 0.5 can lower the tree's output from 180 to 100",
+      ),
+    ] {
+      expect verdict_on(file) == "m: refused: {reason}\n"
+    }
   })
 }
 

@@ -68,6 +68,16 @@ test "a missing file or a wrong command line exits with 2" with scenarios {
   })
 }
 
+test "check stops at a missing file, after the verdicts on those before it" with scenarios {
+  with_tool(() => {
+    expect run_command("check credit.txt gone.txt unfair.txt") == CommandResult {
+      exit_code: 2,
+      stdout: credit_verdict,
+      stderr: "scorer: \"gone.txt\": no such file or folder\n",
+    }
+  })
+}
+
 test "a refused model is never used" with scenarios {
   with_tool(() => {
     request = `{"model":"unfair.txt","rows":[[1,2,3]]}`

@@ -1,7 +1,9 @@
 // What a server answers to each line, and to lines that are wrong.
 import random
 import server/scenarios { becomes_true, run_command, start_command }
-import ./main { answer_of, credit, premium, regions, request_for, with_labels, with_tool }
+import ./main {
+  answer_of, credit, premium, regions, request_for, unfair_reason, with_labels, with_tool,
+}
 import ./trainer { stump }
 
 test "serve scores each row of a batch, where null is a missing feature" with scenarios {
@@ -33,6 +35,24 @@ test "a line that's malformed, or names no model of the server's, gets an error"
   })
 }
 
+test "a model is known by its path as given, and its refusal comes before a bad row"
+    with scenarios {
+  input = request_for("./credit.txt", [[1.0, 2.0, 3.0]])
+    + `{"model":"unfair.txt","rows":[["x"]]}`
+    + "\n{request_for("credit.txt", [])}{request_for("bare", [[7.0], [none]])}"
+  with_tool(() => {
+    scenarios.write_file("bare", trainer.Model { constraints: [0], trees: [] }.file())
+    result = run_command("serve credit.txt unfair.txt bare credit.txt", input)
+    expect result.exit_code == 0 and result.stderr.lines().size == 3
+    expect result.stdout.lines() == [
+      `{"error":"there's no model ./credit.txt"}`,
+      "\{\"error\":\"unfair.txt was refused: {unfair_reason}\"}",
+      `{"scores":[]}`,
+      `{"scores":[0,0]}`,
+    ]
+  })
+}
+
 test "a batch with a bad row gets an error and no scores" with scenarios {
   with_tool(() => {
     expect answer_of(credit, "[[1,2,3],[1,2],[1,2,3,4]]")
@@ -58,6 +78,24 @@ test "the first bad row is reported, for its width or else its lowest bad featur
     ] {
       expect answer_of(regions, rows) == "\{\"error\":\"{error}\"}"
     }
+  })
+}
+
+test "numbers get the same answers whether or not the model has a categorical feature"
+    with scenarios {
+  trees = [stump("50000", 8, 2.0, 8.0)]
+  file = trainer.Model { constraints: [1, 0, 0], trees, categorical: each([], [2]) }.file()
+  with_tool(() => {
+    for (rows, error) in [
+      ("[[1,2,1],[1,1e999,1],[1]]", "row 1, feature 1 (Column_1): not a number"),
+      ("[[1,2,1],[1,2],[1e999,2,1]]", "row 1 has 2 features, but the model takes 3"),
+      (`[["NaN","Infinity",1]]`, "row 0, feature 0 (Column_0): not a number"),
+      ("[[]]", "row 0 has 0 features, but the model takes 3"),
+    ] {
+      expect answer_of(file, rows) == "\{\"error\":\"{error}\"}"
+    }
+
+    expect answer_of(file, "[[5e4,2,1],[50000.00000000001,null,null]]") == `{"scores":[2,8]}`
   })
 }
 

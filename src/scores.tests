@@ -1,9 +1,33 @@
 // Served scores, compared with those of the tests' own scorers.
 import random
 import server/scenarios { run_command }
-import ./main { request_for, scores_in, with_tool }
+import ./main { answer_of, request_for, scores_in, with_tool }
 import ./sketches
-import ./trainer
+import ./trainer { stump }
+
+test "null goes the default way, or as 0 does at a split that never saw one" with scenarios {
+  trees = [
+    stump("5", 0, 1.0, 2.0),
+    stump("-5", 2, 10.0, 20.0),
+    stump("5", 8, 100.0, 200.0),
+    stump("-5", 10, 1000.0, 2000.0),
+  ]
+
+  file = trainer.Model { constraints: [1], trees }.file()
+  with_tool(() => {
+    expect answer_of(file, "[[null],[0],[-5],[5],[5.000000000000001]]")
+      == `{"scores":[1221,2121,1111,2121,2222]}`
+    expect answer_of(file, "[[null]]") == `{"scores":[1221]}`
+  })
+}
+
+test "leaves are added in the order of their trees" with scenarios {
+  trees = [0.1, 0.2, 0.3].map(leaf => trainer.Tree { splits: [], leaves: [leaf] })
+  with_tool(() => {
+    expect answer_of(trainer.Model { constraints: [1], trees }.file(), "[[1],[null]]")
+      == `{"scores":[0.6000000000000001,0.6000000000000001]}`
+  })
+}
 
 test "a trainer's models are each served with their own scores, in a batch or row by row" (
   seed: u32,

@@ -68,12 +68,21 @@ test "a refusal says whether a fall is across the threshold, to zero or from zer
       (1, stump("50000", 4, 2.0, 8.0), "raising it from zero"),
       (1, stump("-100", 6, 2.0, 8.0), "raising it to zero"),
       (-1, stump("50000", 6, 2.0, 8.0), "lowering it to 50000 or below"),
+      (-1, stump("5000", 8, 2.0, 8.0), "lowering it to 5000 or below"),
       (-1, stump("50000", 4, 8.0, 2.0), "lowering it to zero"),
       (-1, stump("-100", 6, 8.0, 2.0), "lowering it from zero"),
     ] {
       expect verdict_on(trainer.Model { constraints: [sign], trees: [tree] }.file())
         == "m: refused: tree 0, split 0, feature 0 (Column_0): {change} can lower the tree's output from 8 to 2\n"
     }
+  })
+}
+
+test "a tree's fall is refused even if the next tree makes up for it" with scenarios {
+  trees = [stump("100", 8, 8.0, 2.0), stump("100", 8, 0.0, 50.0)]
+  with_tool(() => {
+    expect verdict_on(trainer.Model { constraints: [1], trees }.file())
+      == "m: refused: tree 0, split 0, feature 0 (Column_0): raising it above 100 can lower the tree's output from 8 to 2\n"
   })
 }
 
