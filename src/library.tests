@@ -291,6 +291,38 @@ test "only a model that has a categorical feature is refused for the fields that
     == "tree 0: cat_boundaries has 0 values, but needs 2"
 }
 
+// Ways to damage regions.txt, in the order in which they're refused: what's replaced, by what, and
+// the reason that's given.
+const faults: List<(Text, Text, Text)> = [
+  ("end of trees", "", "the file stops before 'end of trees'"),
+  ("label_index=0", "tree_sizes=100", "tree_sizes has 1 values, but needs 2"),
+  ("pandas_categorical:null", "pandas_catego", "the file is cut short after its trees"),
+  ("income=1", "monotone_constraints=1 1", "monotone_constraints is outside the header"),
+  (": 1,0]", ": 1,-1]", "monotone_constraints differs in the header and the parameters"),
+  ("feature=1 1", "feature=2 1", "tree 1: split 0: feature 2 is outside the model's width of 2"),
+  (":33:64", ":33:64 none", "feature_infos has 3 values, but needs 2"),
+  ("=0 2\n", "=1 2\n", "tree 0: cat_boundaries has to start at 0, and never fall"),
+  ("threshold=0 1\n", "threshold=0 2\n", "tree 1: split 1: there's no set 2"),
+  ("e307", "e308", "the leaves are so large that a score could overflow"),
+]
+
+test "a file with several faults is refused for the first in a fixed order" {
+  first = each(0..faults.size)
+  (before, after, reason) = faults[first]
+  whole = regions.replace("=500 ", "=1e307 ").replace("=2.5 ", "=1e307 ")
+  expect complaint(before, after, whole) == reason
+  for (other, damaged, _) in faults[first + 1..] {
+    expect complaint(before, after, whole.replace(other, damaged)) == reason
+  }
+}
+
+test "if only its splits make a model categorical, a cut is only seen once every tree is read" {
+  cut = regions.replace("-1:0:1:2:31:32:33:64", "none").replace("categorical:null", "catego")
+  expect complaint("=0 2\n", "=1 2\n", cut) == "the file is cut short after its trees"
+  expect complaint("feature=1 1", "feature=2 1", cut)
+    == "tree 1: split 0: feature 2 is outside the model's width of 2"
+}
+
 test "a name is read as it's written, whatever it holds besides spaces and line feeds" (seed: u32) {
   var rng = random.new(seed)
   pieces = ["a", "=", ":", "é", "\t", "\r", "\u{b}", "\u{c}", "\u{85}", "\u{a0}", "\u{2028}"]
