@@ -48,6 +48,15 @@ pub struct Tree {
     has_zero_splits: bool,
 }
 
+impl Tree {
+    fn new(splits: Vec<Split>, leaves: Vec<f64>, sets: Vec<Vec<u32>>) -> Tree {
+        let has_zero_splits = splits
+            .iter()
+            .any(|split| matches!(split.test, Test::AtMost { zero_is_missing: true, .. }));
+        Tree { splits, leaves, sets, has_zero_splits }
+    }
+}
+
 pub struct Ensemble {
     pub features: Vec<Feature>,
     pub trees: Vec<Tree>,

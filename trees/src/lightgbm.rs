@@ -21,44 +21,70 @@ const HEADER_FIELDS: [&str; 10] = [
 /// LightGBM's own limit. It also limits a tree's depth, and so the stack that checking it takes.
 const MAX_LEAVES: usize = 131_072;
 
-/// Returns the ensemble, or says what's wrong with the file.
+/// Returns the ensemble, or says what's wrong with the file. Of several faults, it gives the first
+/// in this order: the layout, the header, the lines below the header, the trees, the fields for
+/// categories, and the size of the leaves.
 pub fn parse(file: &[u8]) -> Result<Ensemble, String> {
     let text = std::str::from_utf8(file).map_err(|_| "the file isn't UTF-8")?;
     let lines: Vec<&str> = text.lines().filter(|line| !line.is_empty()).collect();
-    if lines.first() != Some(&"tree") {
-        return Err("the file isn't a LightGBM text model".into());
-    }
-    let end = lines.iter().position(|line| *line == "end of trees");
-    let (body, trailer) = lines.split_at(end.ok_or("the file stops before 'end of trees'")?);
+    let layout = Layout::new(&lines)?;
+    let header = Fields::new(layout.header)?;
+    let mut features = parse_header(&header, layout.trees.len())?;
 
-    // The header and each tree make one section, whose first line is its title.
-    let sections: Vec<&[&str]> = body.chunk_by(|_, next| !next.starts_with("Tree=")).collect();
-    let header = Fields::new(&sections[0][1..])?;
-    let mut features = parse_header(&header, sections.len() - 1)?;
-    let trees = parse_trees(&sections[1..], features.len());
-    if let Ok(trees) = &trees {
-        mark_categorical(&mut features, trees);
-    }
-    let has_categories = features.iter().any(|feature| feature.is_categorical);
-    let labels = lines.iter().filter_map(|line| line.trim().strip_prefix("pandas_categorical:"));
-    let label_lines: Vec<String> = labels.map(String::from).collect();
+    // The check of the lines has to know which features are categorical, so the trees are read
+    // first. If one can't be, that check goes by the header alone, and its faults still come first.
+    let drafts = parse_trees(&layout.trees, features.len()).or_else(|fault| {
+        check_below_header(&layout, &features)?;
+        Err(fault)
+    })?;
+    mark_categorical(&mut features, &drafts);
+    check_below_header(&layout, &features)?;
 
-    // A cut comes before the other faults, since half of a parameter can look like one of them.
-    if has_categories && label_lines.is_empty() {
-        check_not_cut_short(trailer)?;
-    }
-    check_no_stray_constraints(&lines[sections[0].len()..])?;
-    check_training_constraints(trailer, &features)?;
+    // A model that has no categorical feature ignores the fields for categories.
+    let trees = if has_categories(&features) {
+        check_feature_infos(&header, features.len())?;
+        with_sets(drafts)?
+    } else {
+        drafts.into_iter().map(|draft| Tree::new(draft.splits, draft.leaves, Vec::new())).collect()
+    };
 
-    // A model that has no categorical feature isn't refused for the fields that describe them.
-    let mut ensemble = Ensemble { features, trees: trees?, label_lines };
-    if has_categories {
-        read_categories(&mut ensemble, &header, &sections[1..])?;
-    }
+    let ensemble = Ensemble { features, trees, label_lines: layout.label_lines };
     if !ensemble.score_bound().is_finite() {
         return Err("the leaves are so large that a score could overflow".into());
     }
     Ok(ensemble)
+}
+
+/// Where each part of a file is, among its nonempty lines.
+struct Layout<'a> {
+    header: &'a [&'a str],
+    below_header: &'a [&'a str],
+    /// Each tree's lines, the first of which is its title.
+    trees: Vec<&'a [&'a str]>,
+    /// The lines from `end of trees` on.
+    trailer: &'a [&'a str],
+    label_lines: Vec<String>,
+}
+
+impl<'a> Layout<'a> {
+    fn new(lines: &'a [&'a str]) -> Result<Self, String> {
+        if lines.first() != Some(&"tree") {
+            return Err("the file isn't a LightGBM text model".into());
+        }
+        let end = lines.iter().position(|line| *line == "end of trees");
+        let (body, trailer) = lines.split_at(end.ok_or("the file stops before 'end of trees'")?);
+        let starts_tree = |line: &str| line.starts_with("Tree=");
+        let header_end = body.iter().position(|line| starts_tree(line)).unwrap_or(body.len());
+        let labels =
+            lines.iter().filter_map(|line| line.trim().strip_prefix("pandas_categorical:"));
+        Ok(Layout {
+            header: &lines[1..header_end],
+            below_header: &lines[header_end..],
+            trees: body[header_end..].chunk_by(|_, next| !starts_tree(next)).collect(),
+            trailer,
+            label_lines: labels.map(String::from).collect(),
+        })
+    }
 }
 
 /// The `name=value` lines of one section.
@@ -80,12 +106,11 @@ impl<'a> Fields<'a> {
         self.0.get(name).copied()
     }
 
-    /// Reads exactly `count` values. An empty list may be left out.
     fn list<T: FromStr>(&self, name: &str, count: usize) -> Result<Vec<T>, String> {
-        parse_words(name, self.get(name).unwrap_or("").split_ascii_whitespace(), count)
+        parse_list(name, self.get(name), count)
     }
 
-    /// The same for names, which only spaces separate, since one may hold a tab.
+    /// Only spaces separate names, since one may hold a tab.
     fn names(&self, name: &str, count: usize) -> Result<Vec<String>, String> {
         let words = self.get(name).unwrap_or("").split(' ').filter(|word| !word.is_empty());
         parse_words(name, words, count)
@@ -94,6 +119,11 @@ impl<'a> Fields<'a> {
     fn one<T: FromStr>(&self, name: &str) -> Result<T, String> {
         Ok(self.list(name, 1)?.remove(0))
     }
+}
+
+/// Reads exactly `count` values. An empty list may be left out.
+fn parse_list<T: FromStr>(name: &str, text: Option<&str>, count: usize) -> Result<Vec<T>, String> {
+    parse_words(name, text.unwrap_or("").split_ascii_whitespace(), count)
 }
 
 fn parse_words<'a, T: FromStr>(
@@ -157,9 +187,22 @@ impl FromStr for Constraint {
     }
 }
 
+fn has_categories(features: &[Feature]) -> bool {
+    features.iter().any(|feature| feature.is_categorical)
+}
+
+/// A cut comes before the other faults, since half of a parameter can look like one of them.
+fn check_below_header(layout: &Layout, features: &[Feature]) -> Result<(), String> {
+    check_not_cut_short(layout, features)?;
+    check_no_stray_constraints(layout.below_header)?;
+    check_training_constraints(layout.trailer, features)
+}
+
 /// Labels come last, so a file that stops partway may have lost them, and would be served by code.
-fn check_not_cut_short(trailer: &[&str]) -> Result<(), String> {
-    if !matches!(trailer.last(), Some(&("end of trees" | "end of parameters"))) {
+fn check_not_cut_short(layout: &Layout, features: &[Feature]) -> Result<(), String> {
+    let may_have_lost_labels = has_categories(features) && layout.label_lines.is_empty();
+    let ends_whole = matches!(layout.trailer.last(), Some(&("end of trees" | "end of parameters")));
+    if may_have_lost_labels && !ends_whole {
         return Err("the file is cut short after its trees".into());
     }
     Ok(())
@@ -189,19 +232,28 @@ fn check_training_constraints(trailer: &[&str], features: &[Feature]) -> Result<
     Ok(())
 }
 
-fn parse_trees(sections: &[&[&str]], width: usize) -> Result<Vec<Tree>, String> {
-    let mut trees = Vec::new();
+/// A tree whose sets are still text, since they're only read if the model has categories.
+struct Draft<'a> {
+    splits: Vec<Split>,
+    leaves: Vec<f64>,
+    num_cat: Option<&'a str>,
+    cat_boundaries: Option<&'a str>,
+    cat_threshold: Option<&'a str>,
+}
+
+fn parse_trees<'a>(sections: &[&[&'a str]], width: usize) -> Result<Vec<Draft<'a>>, String> {
+    let mut drafts = Vec::new();
     for (number, section) in sections.iter().enumerate() {
         if section[0] != format!("Tree={number}") {
             return Err(format!("expected Tree={number}, but found {}", section[0]));
         }
-        let tree = parse_tree(&section[1..], width);
-        trees.push(tree.map_err(|why| format!("tree {number}: {why}"))?);
+        let draft = parse_tree(&section[1..], width);
+        drafts.push(draft.map_err(|why| format!("tree {number}: {why}"))?);
     }
-    Ok(trees)
+    Ok(drafts)
 }
 
-fn parse_tree(lines: &[&str], width: usize) -> Result<Tree, String> {
+fn parse_tree<'a>(lines: &[&'a str], width: usize) -> Result<Draft<'a>, String> {
     let fields = Fields::new(lines)?;
     if fields.get("is_linear").is_some_and(|flag| flag != "0") {
         return Err("linear leaves aren't supported".into());
@@ -251,9 +303,13 @@ fn parse_tree(lines: &[&str], width: usize) -> Result<Tree, String> {
     if let Some(at) = leaves.iter().position(|value| !value.is_finite()) {
         return Err(format!("leaf {at}: its value isn't finite"));
     }
-    let has_zero_splits =
-        splits.iter().any(|split| matches!(split.test, Test::AtMost { zero_is_missing: true, .. }));
-    Ok(Tree { splits, leaves, sets: Vec::new(), has_zero_splits })
+    Ok(Draft {
+        splits,
+        leaves,
+        num_cat: fields.get("num_cat"),
+        cat_boundaries: fields.get("cat_boundaries"),
+        cat_threshold: fields.get("cat_threshold"),
+    })
 }
 
 /// In a decision type, bit 0 marks a categorical split and bit 1 is `default_left`. The next two
@@ -276,44 +332,42 @@ fn parse_test(decision_type: u8, threshold: f64) -> Result<Test, String> {
 }
 
 /// Marks the features that categorical splits use.
-fn mark_categorical(features: &mut [Feature], trees: &[Tree]) {
-    for split in trees.iter().flat_map(|tree| &tree.splits) {
+fn mark_categorical(features: &mut [Feature], drafts: &[Draft]) {
+    for split in drafts.iter().flat_map(|draft| &draft.splits) {
         features[split.feature].is_categorical |= matches!(split.test, Test::InSet(_));
     }
 }
 
-/// Reads each tree's sets.
-fn read_categories(
-    ensemble: &mut Ensemble,
-    header: &Fields,
-    tree_sections: &[&[&str]],
-) -> Result<(), String> {
-    let Ensemble { features, trees, .. } = ensemble;
-
-    // A lost entry would shift the rest, and give one feature another's labels.
+/// A lost entry would shift the rest, and give one feature another's labels.
+fn check_feature_infos(header: &Fields, width: usize) -> Result<(), String> {
     if header.get("feature_infos").is_some() {
-        header.list::<String>("feature_infos", features.len())?;
-    }
-    for (number, (tree, section)) in trees.iter_mut().zip(tree_sections).enumerate() {
-        let sets = parse_sets(&section[1..], &tree.splits);
-        tree.sets = sets.map_err(|why| format!("tree {number}: {why}"))?;
+        header.list::<String>("feature_infos", width)?;
     }
     Ok(())
 }
 
-fn parse_sets(lines: &[&str], splits: &[Split]) -> Result<Vec<Vec<u32>>, String> {
-    let fields = Fields::new(lines)?;
-    let count = fields.get("num_cat").map_or(Ok(0), |_| fields.one::<u32>("num_cat"))? as usize;
-    let boundaries: Vec<usize> = match fields.get("cat_boundaries") {
+fn with_sets(drafts: Vec<Draft>) -> Result<Vec<Tree>, String> {
+    let mut trees = Vec::new();
+    for (number, draft) in drafts.into_iter().enumerate() {
+        let sets = parse_sets(&draft).map_err(|why| format!("tree {number}: {why}"))?;
+        trees.push(Tree::new(draft.splits, draft.leaves, sets));
+    }
+    Ok(trees)
+}
+
+/// Reads a tree's sets, and checks that each categorical split refers to one of them.
+fn parse_sets(draft: &Draft) -> Result<Vec<Vec<u32>>, String> {
+    let count = parse_list::<u32>("num_cat", draft.num_cat.or(Some("0")), 1)?[0] as usize;
+    let boundaries: Vec<usize> = match draft.cat_boundaries {
         None | Some("") if count == 0 => vec![0],
-        _ => fields.list("cat_boundaries", count + 1)?,
+        given => parse_list("cat_boundaries", given, count + 1)?,
     };
     if boundaries[0] != 0 || !boundaries.is_sorted() {
         return Err("cat_boundaries has to start at 0, and never fall".into());
     }
-    let words: Vec<u32> = fields.list("cat_threshold", boundaries[count])?;
+    let words: Vec<u32> = parse_list("cat_threshold", draft.cat_threshold, boundaries[count])?;
 
-    for (at, split) in splits.iter().enumerate() {
+    for (at, split) in draft.splits.iter().enumerate() {
         match split.test {
             Test::InSet(set) if set >= count => {
                 return Err(format!("split {at}: there's no set {set}"));
