@@ -203,9 +203,9 @@ inline fn Walk.visit_children(
     :at_most(threshold, missing_goes_left, false)
         if region[split.feature].numbers.for_zeros is none => {
       range = region[split.feature].numbers.range
-      region[split.feature].numbers.range = range.part(threshold, missing_goes_left, :left)
+      region[split.feature].numbers.range = range.narrow(threshold, missing_goes_left, :left)
       if not region[split.feature].numbers.range.is_empty() { visit(split.left, edit region) }
-      region[split.feature].numbers.range = range.part(threshold, missing_goes_left, :right)
+      region[split.feature].numbers.range = range.narrow(threshold, missing_goes_left, :right)
       if not region[split.feature].numbers.range.is_empty() { visit(split.right, edit region) }
       region[split.feature].numbers.range = range
     }
@@ -221,9 +221,9 @@ inline fn visit_by_numbers(
   visit: fn(Size, edit List<Values>) fails Violation,
 ) {
   numbers = region[split.feature].numbers
-  region[split.feature].numbers = numbers.part(split.test, :left)
+  region[split.feature].numbers = numbers.narrow(split.test, :left)
   if not region[split.feature].numbers.is_empty() { visit(split.left, edit region) }
-  region[split.feature].numbers = numbers.part(split.test, :right)
+  region[split.feature].numbers = numbers.narrow(split.test, :right)
   if not region[split.feature].numbers.is_empty() { visit(split.right, edit region) }
   region[split.feature].numbers = numbers
 }
@@ -234,10 +234,10 @@ fn visit_by_set(
   edit region: List<Values>,
   visit: fn(Size, edit List<Values>) fails Violation,
 ) {
-  left = region[split.feature].codes.part(set, :left)
+  left = region[split.feature].codes.narrow(set, :left)
   codes = replace(edit region[split.feature].codes, left)
   if not region[split.feature].codes.is_empty() { visit(split.left, edit region) }
-  region[split.feature].codes = codes.part(set, :right)
+  region[split.feature].codes = codes.narrow(set, :right)
   if not region[split.feature].codes.is_empty() { visit(split.right, edit region) }
   region[split.feature].codes = codes
 }
@@ -275,11 +275,11 @@ fn Walk.verify_subtree(self, at: Size, edit region: List<Values>) {
     :free => {}
   }
 
-  @visit_children(split, edit region, (next, edit part) => @verify_subtree(next, edit part))
+  @visit_children(split, edit region, (next, edit narrowed) => @verify_subtree(next, edit narrowed))
 }
 
 // Whether two rows differ only in a split's feature, and go different ways there.
-spec fn Walk.part_at(self, split: Split, row: [F64], moved: [F64]) -> Bool {
+spec fn Walk.separates(self, split: Split, row: [F64], moved: [F64]) -> Bool {
   split.feature < row.size
     and differs_only_in(row, moved, split.feature)
     and forest.goes_left(@tree, split, row[split.feature])
@@ -297,7 +297,7 @@ fn Walk.verify_split(self, at: Size, split: Split, better: Side, edit region: Li
     every row: List<F64>, moved: List<F64> {
       if is_in(old region, row)
           and is_in(old region, moved)
-          and @part_at(split, row, moved)
+          and @separates(split, row, moved)
           and better.is_way(row[split.feature], moved[split.feature]) {
         value_from(@tree, at, row) <= value_from(@tree, at, moved)
       }
@@ -308,7 +308,7 @@ fn Walk.verify_split(self, at: Size, split: Split, better: Side, edit region: Li
     found.is_at(@number, at, split.feature, found.move) and any row: List<F64>, moved: List<F64> {
       is_in(old region, row)
         and is_in(old region, moved)
-        and @part_at(split, row, moved)
+        and @separates(split, row, moved)
         and better.is_way(row[split.feature], moved[split.feature])
         and found.move.describes(split, row[split.feature], moved[split.feature])
         and identical(value_from(@tree, at, row), found.before)
@@ -322,8 +322,8 @@ fn Walk.verify_split(self, at: Size, split: Split, better: Side, edit region: Li
   worse = better.opposite()
 
   // First come the values that the split sends the way that its threshold does.
-  start = numbers.beside(threshold, worse).part(split.test, worse)
-  end = numbers.beside(threshold, better).part(split.test, better)
+  start = numbers.beside(threshold, worse).narrow(split.test, worse)
+  end = numbers.beside(threshold, better).narrow(split.test, better)
   @verify_move(at, split, :across_threshold, start, end, better, edit region)
   if not zero_is_missing { return }
 
@@ -448,7 +448,7 @@ fn Walk.verify_crossing(self, at: Size, crossing: Crossing, edit region: List<Va
       @visit_children(
         split,
         edit region,
-        (next, edit part) => @verify_crossing(next, crossing, edit part),
+        (next, edit narrowed) => @verify_crossing(next, crossing, edit narrowed),
       )
     }
   }
@@ -485,9 +485,9 @@ fn Walk.verify_floor(self, at: Size, before: F64, crossing: Crossing, edit regio
       after,
     }
     :split(split) => {
-      @visit_children(split, edit region, (next, edit part) => {
+      @visit_children(split, edit region, (next, edit narrowed) => {
         proof stays_in_bounds(self, next)
-        if @bounds[next].lowest < before { @verify_floor(next, before, crossing, edit part) }
+        if @bounds[next].lowest < before { @verify_floor(next, before, crossing, edit narrowed) }
       })
     }
   }

@@ -27,7 +27,7 @@ spec fn Range.has(self, cell: F64) -> Bool {
 }
 
 // The values that an ordinary numeric split sends to one side.
-pub fn Range.part(self, threshold: F64, missing_goes_left: Bool, side: Side) -> Range {
+pub fn Range.narrow(self, threshold: F64, missing_goes_left: Bool, side: Side) -> Range {
   proved require not threshold.is_nan()
 
   claim every cell: F64 {
@@ -60,15 +60,15 @@ pub fn Range.beside_zero(self, side: Side) -> Range {
   }
 
   match side {
-    :left => @part(below_zero, false, :left)
-    :right => @part(zero_limit, true, :right)
+    :left => @narrow(below_zero, false, :left)
+    :right => @narrow(zero_limit, true, :right)
   }
 }
 
 fn Range.zeros(self) -> Range {
   claim every cell: F64 { result.has(cell) == (@has(cell) and is_zero(cell)) }
 
-  @part(below_zero, true, :right).part(zero_limit, false, :left)
+  @narrow(below_zero, true, :right).narrow(zero_limit, false, :left)
 }
 
 // The values that a numeric feature can have on the way to a node. A split that takes zero as
@@ -110,7 +110,7 @@ spec fn Numbers.example(self) -> F64 {
 }
 
 // The values that a numeric split sends to one side.
-pub fn Numbers.part(self, test: forest.Test, side: Side) -> Numbers {
+pub fn Numbers.narrow(self, test: forest.Test, side: Side) -> Numbers {
   proved require test is :at_most(limit, _, _) and not limit.is_nan()
 
   claim test is :at_most(threshold, missing_goes_left, zero_is_missing) and every cell: F64 {
@@ -121,14 +121,14 @@ pub fn Numbers.part(self, test: forest.Test, side: Side) -> Numbers {
 
   :at_most(threshold, missing_goes_left, zero_is_missing) = test else panic("the split is numeric")
   for_zeros: Range? = if not zero_is_missing {
-    @for_zeros.map(zeros => zeros.part(threshold, missing_goes_left, side))
+    @for_zeros.map(zeros => zeros.narrow(threshold, missing_goes_left, side))
   } else if missing_goes_left == (side == :left) {
     @zeros()
   } else {
     Range { above: 0.0, up_to: 0.0, may_be_missing: false }
   }
 
-  Numbers { range: @range.part(threshold, missing_goes_left, side), for_zeros }
+  Numbers { range: @range.narrow(threshold, missing_goes_left, side), for_zeros }
 }
 
 // The numbers that lie on one side of a threshold, wherever a split sends them. A missing value is
@@ -136,7 +136,7 @@ pub fn Numbers.part(self, test: forest.Test, side: Side) -> Numbers {
 pub fn Numbers.beside(self, threshold: F64, side: Side) -> Numbers {
   proved require not threshold.is_nan()
 
-  @part(:at_most(threshold, missing_goes_left: side != :left, zero_is_missing: false), side)
+  @narrow(:at_most(threshold, missing_goes_left: side != :left, zero_is_missing: false), side)
 }
 
 // The values that a categorical feature can have on the way to a node.
@@ -154,7 +154,7 @@ spec fn Codes.has(self, cell: F64) -> Bool {
 }
 
 // The values that a split by `set` sends to one side.
-pub fn Codes.part(self, set: [u32], side: Side) -> Codes {
+pub fn Codes.narrow(self, set: [u32], side: Side) -> Codes {
   claim every cell: F64 {
     result.has(cell) == (@has(cell) and sets.has_cell(set, cell) == (side == :left))
   }
