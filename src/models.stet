@@ -8,6 +8,7 @@ import ./misuse
 import ./monotone
 import ./probes
 import ./sets
+import ./violations { Violation }
 
 pub type Model { ensemble: Ensemble, forest: Forest, columns: List<Column> }
   // There's no such thing as a Model that breaks a declared constraint.
@@ -53,8 +54,8 @@ pub fn Model.load(file: [u8]) -> Model {
   claim if fails Refusal(refusal) {
     Library.forest returned :failed(_)
       or any Library.forest(_) returned :ok(found) {
-        (any violation: monotone.Violation {
-          violation.is_real(found) and refusal.reason == explain(violation, found)
+        (any violation: Violation {
+          violation.is_real(found) and refusal.reason == violation.explain(found)
         })
           or (any wrong: misuse.Misuse {
             wrong.is_first_in(found) and refusal.reason == wrong.explain(found)
@@ -75,7 +76,7 @@ pub fn Model.load(file: [u8]) -> Model {
   found = despite_crashes(() => read_forest(ensemble))
   if misuse.find_in(found) is some(wrong) { fail Refusal { reason: wrong.explain(found) } }
   columns = columns_for(found) catch problem { fail Refusal { reason: problem.explain(found) } }
-  monotone.verify(found) catch violation { fail Refusal { reason: explain(violation, found) } }
+  monotone.verify(found) catch violation { fail Refusal { reason: violation.explain(found) } }
   model = Model { ensemble, forest: found, columns }
   model.try_out()
   model
@@ -154,22 +155,6 @@ fn read_forest(ensemble: Ensemble) -> Forest {
     :failed(e) => fail Refusal { reason: e.message }
     :timed_out | :canceled | :malformed => fail LibraryDown {}
   }
-}
-
-fn explain(violation: monotone.Violation, found: Forest) -> Text {
-  monotone.Violation { tree, split, feature, move, before, after } = violation
-  :split(node) = found.trees[tree].nodes[split] else panic("a violation is at a split")
-  :at_most(threshold, _, _) = node.test else panic("a violation is at a numeric split")
-  is_raised = found.features[feature].constraint == :increasing
-  verb = if is_raised { "raising" } else { "lowering" }
-  change = match move {
-    :across_threshold => if is_raised { "above {threshold}" } else { "to {threshold} or below" }
-    :to_zero => "to zero"
-    :from_zero => "from zero"
-  }
-
-  "tree {tree}, split {split}, {found.title_of(feature)}: "
-    + "{verb} it {change} can lower the tree's output from {before} to {after}"
 }
 
 pub type BadRow =

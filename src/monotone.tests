@@ -17,13 +17,17 @@ fn step(feature: Size, threshold: F64, left: F64, right: F64) -> Sketch {
   fork(feature, threshold, :leaf(left), :leaf(right))
 }
 
+fn threshold_fall(tree: Size, split: Size, feature: Size, before: F64, after: F64) -> Violation {
+  Violation { tree, split, feature, move: :across_threshold, before, after }
+}
+
 test "a step has to go the declared way, or be level" {
   expect violation([1, -1, 0], [step(0, 0.0, 1.0, 2.0), step(1, 0.0, 2.0, 1.0)]) is none
   expect violation([1, -1, 0], [step(each(0, 1), 0.0, 1.0, 1.0), step(2, 0.0, 2.0, 1.0)]) is none
   expect violation([1, -1, 0], [:leaf(5.0), step(0, 0.0, 2.0, 1.0)])
-    == Violation { tree: 1, split: 0, feature: 0, before: 2.0, after: 1.0 }
+    == threshold_fall(tree: 1, split: 0, feature: 0, before: 2.0, after: 1.0)
   expect violation([1, -1, 0], [fork(2, 0.0, :leaf(0.0), step(1, 0.0, 1.0, 2.0))])
-    == Violation { tree: 0, split: 1, feature: 1, before: 2.0, after: 1.0 }
+    == threshold_fall(tree: 0, split: 1, feature: 1, before: 2.0, after: 1.0)
 }
 
 test "the smallest fall is refused" {
@@ -39,7 +43,7 @@ test "a fall that only shows when another feature is missing is refused" {
   after: Sketch =
     :fork(Test { feature: 1, threshold: 0.0, missing_goes_left: true }, :leaf(2.0), :leaf(11.0))
   expect violation([1, 0, 0], [fork(0, 0.0, step(1, 0.0, 1.0, 10.0), after)])
-    == Violation { tree: 0, split: 0, feature: 0, before: 10.0, after: 2.0 }
+    == threshold_fall(tree: 0, split: 0, feature: 0, before: 10.0, after: 2.0)
 }
 
 test "a split that only sets missing values apart breaks nothing" {
@@ -59,7 +63,7 @@ test "a fall only counts if one category takes both rows to its leaves" {
   expect violation([1, 0, 0], [fork(0, 0.0, before, by_set([2, 3], :leaf(3.0), :leaf(7.0)))])
     is none
   expect violation([1, 0, 0], [fork(0, 0.0, before, by_set([3, 40], :leaf(3.0), :leaf(7.0)))])
-    == Violation { tree: 0, split: 0, feature: 0, before: 6.0, after: 3.0 }
+    == threshold_fall(tree: 0, split: 0, feature: 0, before: 6.0, after: 3.0)
 }
 
 test "sets that meet in pairs, but have no code in common, hide a fall" {
@@ -75,7 +79,7 @@ test "a fall that only shows outside every set is refused" {
   all: List<Int> = List.filled_by(32, code => code)
   tree = fork(0, 0.0, by_set(all, :leaf(1.0), :leaf(5.0)), by_set(all, :leaf(2.0), :leaf(4.0)))
   expect violation([1, 0, 0], [tree])
-    == Violation { tree: 0, split: 0, feature: 0, before: 5.0, after: 4.0 }
+    == threshold_fall(tree: 0, split: 0, feature: 0, before: 5.0, after: 4.0)
 }
 
 fn split_count(tree: Sketch) -> Size {
@@ -206,7 +210,7 @@ test "a fall that only shows when another feature is zero is refused" {
   // right.
   inner = zero_step(5.0, false, :leaf(0.0), step(1, 0.0, 2.0, 1.0))
   expect violation([0, 1, 0], [fork(0, 3.0, inner, :leaf(0.0))])
-    == Violation { tree: 0, split: 2, feature: 1, before: 2.0, after: 1.0 }
+    == threshold_fall(tree: 0, split: 2, feature: 1, before: 2.0, after: 1.0)
   expect violation([0, 1, 0], [fork(0, -3.0, inner, :leaf(0.0))]) is none
 }
 
