@@ -8,8 +8,9 @@ import io
 import printf
 import system
 import ./library { Library }
-import ./models { LibraryDown, Model, Refusal, Verdict, WrongScores }
+import ./models { Model, Refusal, Verdict, WrongScores }
 import ./requests
+import ./retries { LibraryDown }
 
 // An ensemble is only asked for scores as part of a Model, which has passed the check.
 claim never uses Library.predict except [Model.score]

@@ -7,6 +7,7 @@ import ./library { Ensemble, Library }
 import ./misuse
 import ./monotone
 import ./probes
+import ./retries { LibraryDown, despite_crashes, max_attempts, try_once }
 import ./sets
 import ./violations { Violation }
 
@@ -23,7 +24,6 @@ pub type Model { ensemble: Ensemble, forest: Forest, columns: List<Column> }
   }
 
 pub data Refusal { reason: Text }
-pub data LibraryDown {}
 
 // The library's scores aren't those of the trees that it reported.
 pub data WrongScores {}
@@ -123,25 +123,6 @@ fn walk(tree: Tree, row: [F64?]) -> F64 {
       }
     }
   }
-}
-
-// A call that crashes the library every time is given up on, so that it can't hold up the others.
-const max_attempts = 5
-
-// Makes a call to the library, and repeats it if it panics. It does that if the library crashes, or
-// gives an answer that breaks the operation's guarded claim.
-fn despite_crashes<R: Copy + Owned, E: Copy>(call: concurrent fn() -> R fails E) -> R {
-  for _ in 0..max_attempts {
-    if try_once(call) is some(answer) { return answer }
-  }
-
-  fail LibraryDown {}
-}
-
-// Returns none if the call was stopped.
-fn try_once<R: Copy + Owned, E: Copy>(call: concurrent fn() -> R fails E) -> R? {
-  answer = tasks.isolated(call) catch tasks.StopReport(_) { return none }
-  some(answer)
 }
 
 fn open(file: [u8]) -> Ensemble {

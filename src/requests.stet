@@ -1,7 +1,8 @@
 // The server's protocol, in which a line of JSON asks for a batch and another answers it.
 import json { Json }
 import ./columns { Cell }
-import ./models { BadRow, LibraryDown, Model, Verdict }
+import ./models { BadRow, Model, Verdict }
+import ./retries { LibraryDown }
 
 data Request<T> { model: Text, rows: List<List<T?>> }
 
