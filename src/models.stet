@@ -1,7 +1,8 @@
 // Models that have passed the check. Only this module may call the library.
 import reopen
 import tasks
-import ./columns { BadLabels, Cell, Column, are_columns_of, columns_for }
+import ./batches { BadRow, can_score_batch, can_score_row, cells_of }
+import ./columns { BadLabels, Column, are_columns_of, columns_for }
 import ./forest { Constraint, Forest, Tree, value_from }
 import ./library { Ensemble, Library }
 import ./misuse
@@ -11,7 +12,11 @@ import ./retries { LibraryDown, despite_crashes, max_attempts, try_once }
 import ./sets
 import ./violations { Violation }
 
-pub type Model { ensemble: Ensemble, forest: Forest, columns: List<Column> }
+pub type Model {
+  ensemble: Ensemble,
+  pub readonly forest: Forest,
+  pub readonly columns: List<Column>,
+}
   // There's no such thing as a Model that breaks a declared constraint.
   claim forest.is_monotone(@forest)
   claim @forest.is_well_formed() and @columns.size == @forest.features.size
@@ -91,7 +96,7 @@ fn Model.try_out(self) {
 }
 
 fn Model.walk_trees(self, row: [F64?]) -> F64 {
-  proved require is_valid_row(row, @forest.features.size)
+  proved require can_score_row(row, @forest.features.size)
 
   claim identical(result, @score_of(row))
 
@@ -101,7 +106,7 @@ fn Model.walk_trees(self, row: [F64?]) -> F64 {
 }
 
 fn walk(tree: Tree, row: [F64?]) -> F64 {
-  proved require forest.is_well_formed(tree, row.size) and is_valid_row(row, row.size)
+  proved require forest.is_well_formed(tree, row.size) and can_score_row(row, row.size)
 
   claim identical(result, value_from(tree, 0, cells_of(row)))
 
@@ -138,18 +143,7 @@ fn read_forest(ensemble: Ensemble) -> Forest {
   }
 }
 
-pub type BadRow =
-  | wrong_width(row: Size, size: Size, width: Size)
-  | wrong_cell(row: Size, feature: Size)
-
-pub fn Model.describe(self, problem: BadRow) -> Text {
-  match problem {
-    :wrong_width(row, size, width) =>
-      "row {row} has {size.with_noun("feature", "features")}, but the model takes {width}"
-    :wrong_cell(row, feature) =>
-      "row {row}, {@forest.title_of(feature)}: not a {@columns[feature].noun()}"
-  }
-}
+pub fn Model.width(self) -> Size { @forest.features.size }
 
 // Whether every feature is numeric, so that a caller's numbers can be scored as they are.
 pub fn Model.is_numeric(self) -> Bool {
@@ -158,105 +152,12 @@ pub fn Model.is_numeric(self) -> Bool {
   @forest.is_numeric()
 }
 
-// Whether a cell is missing, or is one that its feature takes.
-spec fn Model.takes_cell(self, feature: Int, cell: Cell?) -> Bool {
-  0 <= feature < @columns.size
-    and if cell is some(sent) { @columns[feature].read(sent) is not none }
-}
-
-spec fn Model.takes_row(self, row: [Cell?]) -> Bool {
-  row.size == @columns.size and every feature, cell in row { @takes_cell(feature, cell) }
-}
-
-pub spec fn Model.takes_cells(self, rows: [List<Cell?>]) -> Bool {
-  every row in rows { @takes_row(row) }
-}
-
-// Whether each cell of `sent` was read by its own feature's column, and what's missing stayed so.
-spec fn Model.reads_row_as(self, sent: [Cell?], row: [F64?]) -> Bool {
-  sent.size == @columns.size and row.size == sent.size and every feature, cell in sent {
-    match cell {
-      some(given) =>
-        row[feature] is not none and identical(row[feature], @columns[feature].read(given))
-      none => row[feature] is none
-    }
-  }
-}
-
-pub spec fn Model.reads_as(self, sent: [List<Cell?>], rows: [List<F64?>]) -> Bool {
-  rows.size == sent.size and every number, row in sent { @reads_row_as(row, rows[number]) }
-}
-
-// Turns a caller's cells into the numbers and codes that the trees read.
-pub fn Model.read_rows(self, sent: [List<Cell?>]) -> List<List<F64?>> {
-  claim succeeds == @takes_cells(sent)
-  claim if succeeds { @reads_as(sent, result) and @takes(result) }
-
-  // The first bad row is blamed, for its width if that's wrong, or else for its lowest bad feature.
-  claim if fails BadRow(problem) {
-    match problem {
-      :wrong_width(number, size, wanted) => number < sent.size
-        and @takes_cells(sent[..number])
-        and size == sent[number].size
-        and size != wanted
-        and wanted == @columns.size
-      :wrong_cell(number, feature) => number < sent.size
-        and @takes_cells(sent[..number])
-        and feature < sent[number].size == @columns.size
-        and not @takes_cell(feature, sent[number][feature])
-        and every lower in 0..feature { @takes_cell(lower, sent[number][lower]) }
-    }
-  }
-
-  var rows = List<List<F64?>>()
-  for number, row in sent { rows.push(@read_row(number, row)) }
-  rows
-}
-
-fn Model.read_row(self, number: Size, sent: [Cell?]) -> List<F64?> {
-  if sent.size != @columns.size { fail BadRow.wrong_width(number, sent.size, @columns.size) }
-  var row: List<F64?> = List.filled(sent.size, none)
-  for feature, cell in sent {
-    given = cell else continue
-    value = @columns[feature].read(given) else fail BadRow.wrong_cell(number, feature)
-    row[feature] = value
-  }
-
-  row
-}
-
-spec fn is_valid_row(row: [F64?], width: Int) -> Bool {
-  row.size == width and every cell in row {
-    if cell is some(value) { value.is_finite() }
-  }
-}
-
-pub spec fn Model.takes(self, rows: [List<F64?>]) -> Bool { are_rows(rows, @forest.features.size) }
-
-spec fn are_rows(rows: [List<F64?>], width: Int) -> Bool {
-  every row in rows { is_valid_row(row, width) }
-}
-
-spec fn is_first_bad_row(rows: [List<F64?>], width: Int, number: Size) -> Bool {
-  number < rows.size and are_rows(rows[..number], width) and not is_valid_row(rows[number], width)
-}
-
-// A caller's row as the trees read it. Its numbers are unchanged, and what's missing stays missing.
-spec fn cells_of(row: [F64?]) -> [F64] {
-  claim result.size == row.size
-  claim every at in 0..row.size {
-    if row[at] is some(value) { identical(result[at], value) } else { result[at].is_nan() }
-  }
-
-  row.map(cell => cell else F64.nan())
-}
-
 // The score that the checked trees give a row by itself.
 spec fn Model.score_of(self, row: [F64?]) -> F64 { forest.score(@forest.trees, cells_of(row)) }
 
 // A row scores no less once one of its features has moved in the declared direction.
 pub proof fn a_better_row_scores_no_less(model: Model, row: [F64?], feature: Size, to: F64) {
-  require is_valid_row(row, model.forest.features.size), feature < row.size, to.is_finite()
+  require can_score_row(row, model.forest.features.size), feature < row.size, to.is_finite()
   require row[feature] is some(from) and match model.forest.features[feature].constraint {
     :increasing => to >= from
     :decreasing => to <= from
@@ -272,7 +173,7 @@ pub proof fn a_better_row_scores_no_less(model: Model, row: [F64?], feature: Siz
 // At each split on a feature that a row lacks, the row goes on in the default direction. At a
 // categorical split, that's to the right.
 pub proof fn missing_goes_the_default_way(model: Model, number: Size, at: Size, row: [F64?]) {
-  require is_valid_row(row, model.forest.features.size)
+  require can_score_row(row, model.forest.features.size)
   require number < model.forest.trees.size and at < model.forest.trees[number].nodes.size
 
   claim {
@@ -287,7 +188,7 @@ pub proof fn missing_goes_the_default_way(model: Model, number: Size, at: Size, 
 // Zero goes the default way too, at just the splits that take it as missing, and any other number
 // goes by the threshold. The range is spelled out, so that this doesn't rest on `forest.is_zero`.
 pub proof fn only_zero_goes_as_missing(model: Model, number: Size, at: Size, row: [F64?]) {
-  require is_valid_row(row, model.forest.features.size)
+  require can_score_row(row, model.forest.features.size)
   require number < model.forest.trees.size and at < model.forest.trees[number].nodes.size
 
   claim {
@@ -314,9 +215,12 @@ pub spec fn Model.has_scored(self, rows: [List<F64?>], scores: [F64]) -> Bool {
 
 // Returns a score for each row, in which none is a missing feature.
 pub fn Model.score(self, rows: [List<F64?>]) -> List<F64> {
-  claim if succeeds { @takes(rows) and @has_scored(rows, result) }
-  claim if fails BadRow(_) { not @takes(rows) }
-  claim if fails LibraryDown(_) { @takes(rows) }
+  claim if succeeds {
+    can_score_batch(rows, @width()) and @has_scored(rows, result)
+  }
+
+  claim if fails BadRow(_) { not can_score_batch(rows, @width()) }
+  claim if fails LibraryDown(_) { can_score_batch(rows, @width()) }
   claim Library.predict.calls.size <= max_attempts
 
   // A batch is only given up on if each try was stopped, or the library gave an answer with no
@@ -326,7 +230,7 @@ pub fn Model.score(self, rows: [List<F64?>]) -> List<F64> {
       or any Library.predict returned answer { answer is not :ok(_) }
   }
 
-  cells = flatten(rows, @forest.features.size)
+  cells = batches.flatten(rows, @width())
   despite_crashes(() => {
     :ok(scores) = @ensemble.predict(cells, rows.size) else fail LibraryDown {}
     scores
@@ -344,43 +248,6 @@ pub fn Model.is_lost(self) -> Bool {
   }
 
   true
-}
-
-// Lays rows end to end for the library. One of the wrong width would shift all those after it.
-fn flatten(rows: [List<F64?>], width: Size) -> List<F64> {
-  claim succeeds == are_rows(rows, width)
-  claim if succeeds {
-    result.size == rows.size * width and every number, row in rows {
-      identical(library.row_at(result, width, number), cells_of(row))
-    }
-  }
-
-  // The row that's blamed is the first bad one, and it's bad for the reason that's given.
-  claim if fails BadRow(problem) {
-    match problem {
-      :wrong_width(number, size, wanted) => is_first_bad_row(rows, width, number)
-        and size == rows[number].size
-        and size != wanted
-        and wanted == width
-      :wrong_cell(number, feature) => is_first_bad_row(rows, width, number)
-        and feature < rows[number].size == width
-        and is_valid_row(rows[number][..feature], feature)
-        and rows[number][feature] is some(value)
-        and not value.is_finite()
-    }
-  }
-
-  var cells = List<F64>()
-  for number, row in rows {
-    if row.size != width { fail BadRow.wrong_width(number, row.size, width) }
-    if row.find_where(cell => cell is some(value) and not value.is_finite()) is some(feature) {
-      fail BadRow.wrong_cell(number, feature)
-    }
-
-    for cell in row { cells.push(cell else F64.nan()) }
-  }
-
-  cells
 }
 
 // Says which constraints were checked, so that it's plain if a file declares none.

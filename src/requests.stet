@@ -1,7 +1,8 @@
 // The server's protocol, in which a line of JSON asks for a batch and another answers it.
 import json { Json }
+import ./batches { BadRow, can_read_batch, can_score_batch, read_rows }
 import ./columns { Cell }
-import ./models { BadRow, Model, Verdict }
+import ./models { Model, Verdict }
 import ./retries { LibraryDown }
 
 data Request<T> { model: Text, rows: List<List<T?>> }
@@ -42,7 +43,7 @@ fn respond(verdicts: Map<Text, Verdict>, line: [u8]) -> Answer {
         and numeric.has_scored(floats.rows, scores))
       or (json.decode_strict<Request<Cell>>(line) returns request
         and verdicts.get(request.model) is some(:accepted(model))
-        and model.read_rows(request.rows) returns rows
+        and read_rows(model.columns, request.rows) returns rows
         and model.has_scored(rows, scores))
   }
 
@@ -50,14 +51,14 @@ fn respond(verdicts: Map<Text, Verdict>, line: [u8]) -> Answer {
   claim if json.decode_strict<Request<F64>>(line) returns request
       and verdicts.get(request.model) is some(:accepted(model))
       and model.is_numeric()
-      and model.takes(request.rows) {
+      and can_score_batch(request.rows, model.width()) {
     (succeeds and result is :scores(_)) or Model.score failed LibraryDown(_)
   }
 
   claim if numeric_request(verdicts, line) is none
       and json.decode_strict<Request<Cell>>(line) returns request
       and verdicts.get(request.model) is some(:accepted(model))
-      and model.takes_cells(request.rows) {
+      and can_read_batch(model.columns, request.rows) {
     (succeeds and result is :scores(_)) or Model.score failed LibraryDown(_)
   }
 
@@ -72,7 +73,10 @@ fn respond(verdicts: Map<Text, Verdict>, line: [u8]) -> Answer {
     :refused(reason) => :error("{request.model} was refused: {reason}")
     :library_failed => :error("{request.model} wasn't loaded: the tree library failed")
     :accepted(model) => {
-      rows = model.read_rows(request.rows) catch problem { return :error(model.describe(problem)) }
+      rows = read_rows(model.columns, request.rows) catch problem {
+        return :error(problem.explain(model.forest, model.columns))
+      }
+
       score(request.model, model, rows)
     }
   }
@@ -88,7 +92,7 @@ fn numeric_request(verdicts: Map<Text, Verdict>, line: [u8]) -> Request<F64>? {
 fn score(name: Str, model: Model, rows: [List<F64?>]) -> Answer {
   scores = model.score(rows) catch e {
     match e {
-      BadRow(problem) => return :error(model.describe(problem))
+      BadRow(problem) => return :error(problem.explain(model.forest, model.columns))
       LibraryDown(_) => fail Unscored { model: name }
     }
   }
