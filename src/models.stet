@@ -7,9 +7,8 @@ import ./forest { Constraint, Forest, Tree, value_from }
 import ./library { Ensemble, Library }
 import ./misuse
 import ./monotone
-import ./probes
+import ./trial_rows
 import ./retries { LibraryDown, despite_crashes, max_attempts, try_once }
-import ./sets
 import ./violations { Violation }
 
 pub type Model {
@@ -73,7 +72,7 @@ pub fn Model.load(file: [u8]) -> Model {
 
   // `after_crash` has to run in main's own task, where a crash would end the program. So the file
   // is first tried on an ensemble that's thrown away.
-  despite_crashes(() => { _trial = open(file) })
+  despite_crashes(() => { _discarded = open(file) })
 
   // After a crash, the ensemble is opened again from these same bytes. Were the library given a
   // path instead, it could find a model there that was never checked.
@@ -83,51 +82,16 @@ pub fn Model.load(file: [u8]) -> Model {
   columns = columns_for(found) catch problem { fail Refusal { reason: problem.explain(found) } }
   monotone.verify(found) catch violation { fail Refusal { reason: violation.explain(found) } }
   model = Model { ensemble, forest: found, columns }
-  model.try_out()
+  model.check_trial_rows()
   model
 }
 
 // The proofs assume that the library scores by the trees that it reported. Walking them again for
 // every row would make serving several times slower, so this only compares a few rows, once.
-fn Model.try_out(self) {
-  rows = probes.rows_for(@forest)
-  scores = @score(rows) catch BadRow(_) { panic("a probe is a valid row") }
-  if scores != rows.map(row => @walk_trees(row)) { fail WrongScores {} }
-}
-
-fn Model.walk_trees(self, row: [F64?]) -> F64 {
-  proved require can_score_row(row, @forest.features.size)
-
-  claim identical(result, @score_of(row))
-
-  var total = 0.0
-  for tree in @forest.trees { total += walk(tree, row) }
-  total
-}
-
-fn walk(tree: Tree, row: [F64?]) -> F64 {
-  proved require forest.is_well_formed(tree, row.size) and can_score_row(row, row.size)
-
-  claim identical(result, value_from(tree, 0, cells_of(row)))
-
-  var at: Size = 0
-  loop {
-    match tree.nodes[at] {
-      :leaf(value) => return value
-      :split(split) => {
-        cell = row[split.feature]
-        goes_left = match split.test {
-          :at_most(threshold, missing_goes_left, zero_is_missing) => match cell {
-            some(value) if not (zero_is_missing and forest.is_zero(value)) => value <= threshold
-            else => missing_goes_left
-          }
-          :in_set(set) => cell?.to_int() is some(code) and sets.contains(tree.sets[set], code)
-        }
-
-        at = if goes_left { split.left } else { split.right }
-      }
-    }
-  }
+fn Model.check_trial_rows(self) {
+  rows = trial_rows.rows_for(@forest)
+  scores = @score(rows) catch BadRow(_) { panic("a trial row can be scored") }
+  if scores != rows.map(row => trial_rows.expected_score(@forest, row)) { fail WrongScores {} }
 }
 
 fn open(file: [u8]) -> Ensemble {

@@ -1,6 +1,8 @@
-// Rows for trying out the library's scoring on a model, before that model is served.
+// The rows on which the library's scoring of a model is checked before that model is served, and
+// the scores that they should get.
 import random
-import ./forest { Forest, Tree }
+import ./batches { can_score_row, cells_of }
+import ./forest { Forest, Tree, value_from }
 import ./sets
 
 // Walking a row in Stet takes several times as long as it does in the library.
@@ -72,4 +74,40 @@ fn random_end_of_zeros(edit rng: random.Rng, is_on: Bool) -> F64 {
 fn random_code(set: [u32], edit rng: random.Rng) -> Size {
   start = rng.below(32 * set.size + 1)
   sets.first_from(set, start) else start
+}
+
+// The score that the library has to give a row.
+pub fn expected_score(model: Forest, row: [F64?]) -> F64 {
+  proved require model.is_well_formed() and can_score_row(row, model.features.size)
+
+  claim identical(result, forest.score(model.trees, cells_of(row)))
+
+  var total = 0.0
+  for tree in model.trees { total += walk(tree, row) }
+  total
+}
+
+fn walk(tree: Tree, row: [F64?]) -> F64 {
+  proved require forest.is_well_formed(tree, row.size) and can_score_row(row, row.size)
+
+  claim identical(result, value_from(tree, 0, cells_of(row)))
+
+  var at: Size = 0
+  loop {
+    match tree.nodes[at] {
+      :leaf(value) => return value
+      :split(split) => {
+        cell = row[split.feature]
+        goes_left = match split.test {
+          :at_most(threshold, missing_goes_left, zero_is_missing) => match cell {
+            some(value) if not (zero_is_missing and forest.is_zero(value)) => value <= threshold
+            else => missing_goes_left
+          }
+          :in_set(set) => cell?.to_int() is some(code) and sets.contains(tree.sets[set], code)
+        }
+
+        at = if goes_left { split.left } else { split.right }
+      }
+    }
+  }
 }
