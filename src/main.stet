@@ -5,12 +5,12 @@
 // predictions from those that are.
 import cli
 import io
-import printf
 import system
 import ./library { Library }
-import ./models { Model, Refusal, Verdict, WrongScores }
+import ./models { Model, Refusal, WrongScores }
 import ./requests
 import ./retries { LibraryDown }
+import ./verdicts { Verdict }
 
 // An ensemble is only asked for scores as part of a Model, which has passed the check.
 claim never uses Library.predict except [Model.score]
@@ -40,17 +40,6 @@ fn load(file: cli.File) -> Verdict {
   :accepted(model)
 }
 
-// A model's file supplies some of the words, so they're made safe for a terminal.
-fn describe(file: cli.File, verdict: Verdict) -> Text {
-  outcome = match verdict {
-    :accepted(model) => "accepted: {model.summary()}"
-    :refused(reason) => "refused: {reason}"
-    :library_failed => "not loaded: the tree library failed"
-  }
-
-  printf.replace_control_chars("{file.text()}: {outcome}")
-}
-
 // A command that reports several verdicts exits with the highest of their codes.
 table exit_code_for(verdict: Verdict) -> u8 {
   :accepted(_)    => 0
@@ -63,7 +52,7 @@ fn check(files: [cli.File]) -> u8 {
   for file in files {
     verdict = load(file)
     exit_code = max(exit_code, exit_code_for(verdict))
-    io.write_stdout(describe(file, verdict) + "\n")
+    io.write_stdout(verdict.describe(file.text()) + "\n")
   }
 
   exit_code
@@ -75,7 +64,7 @@ fn serve(files: [cli.File]) -> u8 {
   for file in files {
     if verdicts.has(file.text()) { continue }
     verdict = load(file)
-    io.print_error(describe(file, verdict))
+    io.print_error(verdict.describe(file.text()))
     verdicts[file.text()] = verdict
   }
 

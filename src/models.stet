@@ -3,7 +3,7 @@ import reopen
 import tasks
 import ./batches { BadRow, can_score_batch, can_score_row, cells_of }
 import ./columns { BadLabels, Column, are_columns_of, columns_for }
-import ./forest { Constraint, Forest, Tree, value_from }
+import ./forest { Forest, Tree, value_from }
 import ./library { Ensemble, Library }
 import ./misuse
 import ./monotone
@@ -31,9 +31,6 @@ pub data Refusal { reason: Text }
 
 // The library's scores aren't those of the trees that it reported.
 pub data WrongScores {}
-
-// A model, or the reason that it can't be served.
-pub type Verdict = accepted(Model) | refused(Text) | library_failed
 
 // Fails with a Refusal if the file is malformed, or its model breaks a constraint. Only main's own
 // task may call this.
@@ -212,22 +209,4 @@ pub fn Model.is_lost(self) -> Bool {
   }
 
   true
-}
-
-// Says which constraints were checked, so that it's plain if a file declares none.
-pub fn Model.summary(self) -> Text {
-  "{@forest.trees.size.with_noun("tree", "trees")}; {@list(:increasing)}; {@list(:decreasing)}"
-    + @list_categorical()
-}
-
-fn Model.list_categorical(self) -> Text {
-  column = @columns.first_where(column => column is not :by_value) else return ""
-  names = @forest.features.filter(feature => feature.is_categorical).map(feature => feature.name)
-  "; categorical by {column.noun()}: {names.join(", ")}"
-}
-
-fn Model.list(self, constraint: Constraint) -> Text {
-  features = @forest.features.filter(feature => feature.constraint == constraint)
-  if features.is_empty() { return "nothing {constraint.name}" }
-  "{constraint.name}: {features.map(feature => feature.name).join(", ")}"
 }

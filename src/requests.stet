@@ -2,8 +2,9 @@
 import json { Json }
 import ./batches { BadRow, can_read_batch, can_score_batch, read_rows }
 import ./columns { Cell }
-import ./models { Model, Verdict }
+import ./models { Model }
 import ./retries { LibraryDown }
+import ./verdicts { Verdict }
 
 data Request<T> { model: Text, rows: List<List<T?>> }
 
