@@ -5,11 +5,11 @@
 // predictions from those that are.
 import cli
 import io
-import system
 import ./library { Library }
 import ./models { Model, Refusal, WrongScores }
 import ./requests
 import ./retries { LibraryDown }
+import ./trouble { Trouble }
 import ./verdicts { Verdict }
 
 // An ensemble is only asked for scores as part of a Model, which has passed the check.
@@ -23,9 +23,6 @@ type Command =
 type ModelFiles = List<cli.File> where it.size > 0
 
 Command is cli.Cli
-
-// Ends the command before its work is done.
-data Trouble { message: LogLine }
 
 fn load(file: cli.File) -> Verdict {
   contents = io.read(file.path())
@@ -79,13 +76,6 @@ fn serve(files: [cli.File]) -> u8 {
   0
 }
 
-fn explain(lost: requests.Lost) -> LogLine {
-  system.unquoted_line(
-    "{lost.model} is lost: the tree library can't be started again with it. "
-      + "The program's folder may have been replaced, moved or deleted."
-  )
-}
-
 fn main() -> u8 {
   command = cli.read<Command>("scorer") catch e { return cli.report(e) }
   {
@@ -96,7 +86,6 @@ fn main() -> u8 {
   } catch e {
     match e {
       Trouble(trouble) => io.report(2, "scorer: {trouble.message}")
-      requests.Lost(lost) => io.report(2, "scorer: {explain(lost)}")
       io.Error(reason) => io.report(2, "scorer: {reason}")
     }
   }

@@ -1,9 +1,11 @@
 // The server's protocol, in which a line of JSON asks for a batch and another answers it.
 import json { Json }
+import system
 import ./batches { BadRow, can_read_batch, can_score_batch, read_rows }
 import ./columns { Cell }
 import ./models { Model }
 import ./retries { LibraryDown }
+import ./trouble { Trouble }
 import ./verdicts { Verdict }
 
 data Request<T> { model: Text, rows: List<List<T?>> }
@@ -15,88 +17,113 @@ type Answer = scores(List<F64>) | error(Text)
 
 Answer is Json
 
-// The library failed on a batch for this model.
-data Unscored { model: Text }
+// A request's rows as numbers, with the accepted model that it names.
+data Batch { name: Text, model: read Model, rows: List<List<F64?>> }
 
-// The library can't score anything by this model any more.
-pub data Lost { model: Text }
+// Why a line gives no batch.
+data Rejection { reason: Text }
 
-// Sends one answer. If the library failed on the batch, it then finds out whether the model is
-// Lost.
+// Sends one answer to a line: the scores of its rows, or why there are none. Then it fails with
+// Trouble if the library has lost the model.
 pub fn answer<E>(verdicts: Map<Text, Verdict>, line: [u8], send: fn(Text) fails E) {
-  response = respond(verdicts, line) catch unscored {
-    send(json.encode(Answer.error("the tree library failed")))
-    :accepted(model) = verdicts[unscored.model] else panic("only an accepted model is scored")
-    if model.is_lost() { fail Lost { model: unscored.model } }
-    return
-  }
+  claim reply.calls.size == 1
 
-  send(json.encode(response))
-}
-
-// Floats are read several times faster than Cells, and are all that a numeric model needs.
-fn respond(verdicts: Map<Text, Verdict>, line: [u8]) -> Answer {
   // Scores are for the rows that were sent, and come from the accepted model that was named.
-  claim if succeeds and result is :scores(scores) {
-    (json.decode_strict<Request<F64>>(line) returns floats
-        and verdicts.get(floats.model) is some(:accepted(numeric))
-        and numeric.is_numeric()
-        and numeric.has_scored(floats.rows, scores))
-      or (json.decode_strict<Request<Cell>>(line) returns request
-        and verdicts.get(request.model) is some(:accepted(model))
-        and read_rows(model.columns, request.rows) returns rows
-        and model.has_scored(rows, scores))
+  claim before reply(sent, _) {
+    if sent is :scores(scores) {
+      (json.decode_strict<Request<F64>>(line) returns floats
+          and verdicts.get(floats.model) is some(:accepted(numeric))
+          and numeric.is_numeric()
+          and numeric.has_scored(floats.rows, scores))
+        or (json.decode_strict<Request<Cell>>(line) returns request
+          and verdicts.get(request.model) is some(:accepted(model))
+          and read_rows(model.columns, request.rows) returns rows
+          and model.has_scored(rows, scores))
+    }
   }
 
   // Good rows for an accepted model get scores, unless the library fails.
-  claim if json.decode_strict<Request<F64>>(line) returns request
-      and verdicts.get(request.model) is some(:accepted(model))
-      and model.is_numeric()
-      and can_score_batch(request.rows, model.width()) {
-    (succeeds and result is :scores(_)) or Model.score failed LibraryDown(_)
-  }
-
-  claim if numeric_request(verdicts, line) is none
-      and json.decode_strict<Request<Cell>>(line) returns request
-      and verdicts.get(request.model) is some(:accepted(model))
-      and can_read_batch(model.columns, request.rows) {
-    (succeeds and result is :scores(_)) or Model.score failed LibraryDown(_)
-  }
-
-  if numeric_request(verdicts, line) is some(request)
-      and verdicts.get(request.model) is some(:accepted(model)) {
-    return score(request.model, model, request.rows)
-  }
-
-  request = json.decode_strict<Request<Cell>>(line) catch e { return :error("bad request: {e}") }
-  verdict = verdicts.get(request.model) else return :error("there's no model {request.model}")
-  match verdict {
-    :refused(reason) => :error("{request.model} was refused: {reason}")
-    :library_failed => :error("{request.model} wasn't loaded: the tree library failed")
-    :accepted(model) => {
-      rows = read_rows(model.columns, request.rows) catch problem {
-        return :error(problem.explain(model.forest, model.columns))
-      }
-
-      score(request.model, model, rows)
+  claim before reply(sent, _) {
+    if json.decode_strict<Request<F64>>(line) returns request
+        and verdicts.get(request.model) is some(:accepted(model))
+        and model.is_numeric()
+        and can_score_batch(request.rows, model.width()) {
+      sent is :scores(_) or Model.score failed LibraryDown(_)
     }
   }
+
+  claim before reply(sent, _) {
+    if batch_of_floats(verdicts, line) is none
+        and json.decode_strict<Request<Cell>>(line) returns request
+        and verdicts.get(request.model) is some(:accepted(model))
+        and can_read_batch(model.columns, request.rows) {
+      sent is :scores(_) or Model.score failed LibraryDown(_)
+    }
+  }
+
+  Batch { name, model, rows } = read_batch(verdicts, line) catch rejection {
+    return reply(:error(rejection.reason), send)
+  }
+
+  scores = model.score(rows) catch e {
+    match e {
+      BadRow(problem) => reply(:error(problem.explain(model.forest, model.columns)), send)
+      LibraryDown(_) => {
+        reply(:error("the tree library failed"), send)
+        if model.is_lost() { fail Trouble { message: explain_loss(name) } }
+      }
+    }
+
+    return
+  }
+
+  reply(:scores(scores), send)
+}
+
+fn reply<E>(sent: Answer, send: fn(Text) fails E) { send(json.encode(sent)) }
+
+fn explain_loss(name: Str) -> LogLine {
+  system.unquoted_line(
+    "{name} is lost: the tree library can't be started again with it. "
+      + "The program's folder may have been replaced, moved or deleted."
+  )
+}
+
+// Decodes a line, and finds the model that it names.
+fn read_batch(verdicts: Map<Text, Verdict>, line: [u8]) -> Batch {
+  // Floats are read several times faster than Cells, and are all that a numeric model needs.
+  batch_of_floats(verdicts, line) else batch_of_cells(verdicts, line)
 }
 
 // Returns none unless the line has only floats, for an accepted model with no categorical feature.
-fn numeric_request(verdicts: Map<Text, Verdict>, line: [u8]) -> Request<F64>? {
+fn batch_of_floats(verdicts: Map<Text, Verdict>, line: [u8]) -> Batch? {
   request = json.decode_strict<Request<F64>>(line) catch _ { return none }
   some(:accepted(model)) = verdicts.get(request.model) else return none
-  if model.is_numeric() { request } else { none }
+  if not model.is_numeric() { return none }
+  Batch { name: request.model, model, rows: request.rows }
 }
 
-fn score(name: Str, model: Model, rows: [List<F64?>]) -> Answer {
-  scores = model.score(rows) catch e {
-    match e {
-      BadRow(problem) => return :error(problem.explain(model.forest, model.columns))
-      LibraryDown(_) => fail Unscored { model: name }
-    }
+fn batch_of_cells(verdicts: Map<Text, Verdict>, line: [u8]) -> Batch {
+  request = json.decode_strict<Request<Cell>>(line) catch e {
+    fail Rejection { reason: "bad request: {e}" }
   }
 
-  :scores(scores)
+  name = request.model
+  model = accepted_model(verdicts, name)
+  rows = read_rows(model.columns, request.rows) catch problem {
+    fail Rejection { reason: problem.explain(model.forest, model.columns) }
+  }
+
+  Batch { name, model, rows }
+}
+
+fn accepted_model(verdicts: Map<Text, Verdict>, name: Str) -> read Model {
+  match verdicts.get(name) {
+    some(:accepted(model)) => model
+    some(:refused(reason)) => fail Rejection { reason: "{name} was refused: {reason}" }
+    some(:library_failed) => fail Rejection {
+      reason: "{name} wasn't loaded: the tree library failed",
+    }
+    none => fail Rejection { reason: "there's no model {name}" }
+  }
 }
