@@ -3,9 +3,9 @@ import json { Json }
 import ./forest { Feature, Forest, Split }
 import ./sets
 
-// A number is kept as it was written, since a float could round it to some category's. No
-// feature takes a list or an object, but they're read so that they can be blamed in their turn. The
-// Box keeps every other cell small.
+// Any value that a caller sends. A number is kept as it was written, since a float could round it
+// to some category's. No feature takes a list or an object, but they're read so that they can be
+// blamed in their turn. The Box keeps every other cell small.
 pub type Cell =
   | number(json.Number)
   | text(Text)
@@ -15,25 +15,28 @@ pub type Cell =
 
 pub Cell is Json { tag = :untagged }
 
-// A label as a model's file writes it.
-type Entry = number(json.Number) | text(Text) | bool(Bool)
+// The name of a category. Unlike a Cell, it's never a list or an object, and two are equal exactly
+// when they name the same category.
+type Label = number(ExactNumber) | text(Text) | bool(Bool)
 
-Entry is Json { tag = :untagged }
+Label is Json { tag = :untagged }
 
-// Two cells are the same category exactly when their Labels are equal.
-type Label = number(Text) | text(Text) | bool(Bool)
+// A number's exact value, spelled in just one way, so that 20 equals 2e1.
+type ExactNumber { spelling: Text }
 
-fn Entry.label(self) -> Label {
-  match self {
-    :number(number) => :number(exact(number))
-    :text(text) => :text(text)
-    :bool(flag) => :bool(flag)
-  }
+// One that's too long to respell, at over 1 GiB, only equals a number that's written the same.
+fn ExactNumber.of(number: json.Number) -> ExactNumber {
+  ExactNumber { spelling: json.normalize(number.source) catch _ { copy number.source } }
+}
+
+ExactNumber is StandIn {
+  fn stand_in(self) -> json.Number { json.Number.of(@spelling) else panic("it's still a number") }
+  fn from_stand_in(take number: json.Number) -> ExactNumber? { ExactNumber.of(number) }
 }
 
 fn Cell.label(self) -> Label? {
   match self {
-    :number(number) => Label.number(exact(number))
+    :number(number) => Label.number(ExactNumber.of(number))
     :text(text) => Label.text(text)
     :bool(flag) => Label.bool(flag)
     :list(_) | :object(_) => none
@@ -61,13 +64,9 @@ pub fn BadLabels.explain(self, model: Forest) -> Text {
   }
 }
 
-fn Labels.of(entries: [Entry]) -> Labels {
-  claim if succeeds {
-    result.list.size == entries.size
-      and every code, entry in entries { result.list[code] == entry.label() }
-  }
+fn Labels.of(take list: List<Label>) -> Labels {
+  claim if succeeds { result.list == list }
 
-  list = entries.map(entry => entry.label())
   var codes = Map<Label, Size>()
   for code, label in list {
     if codes.has(label) { fail BadLabels.repeated_label }
@@ -81,8 +80,11 @@ fn Labels.of(entries: [Entry]) -> Labels {
 fn lists_in(lines: [Text]) -> List<Labels> {
   if lines.size > 1 { fail BadLabels.repeated_line }
   line = lines.first() else return []
-  lists = json.decode_strict<List<List<Entry>>?>(line) catch e { fail BadLabels.malformed("{e}") }
-  (lists else []).map(entries => Labels.of(entries))
+  decoded = json.decode_strict<List<List<Label>>?>(line) catch e { fail BadLabels.malformed("{e}") }
+  lists = take decoded else return []
+  var found = List<Labels>()
+  for list in take lists { found.push(Labels.of(list)) }
+  found
 }
 
 // How one feature's cells are read.
@@ -202,12 +204,6 @@ pub fn Column.read(self, cell: Cell) -> F64? {
 fn finite_value(number: json.Number) -> F64? {
   value = try number.float()
   if value.is_finite() { value } else { none }
-}
-
-// Spells a number's exact value in just one way. One that's too long for that, at over 1 GiB, only
-// equals a number that's written the same.
-fn exact(number: json.Number) -> Text {
-  json.normalize(number.source) catch _ { copy number.source }
 }
 
 // Whether a number is whole, and 0 or more.
