@@ -1,6 +1,7 @@
 #!/usr/bin/env python3
 """Crashes the tree library under the built server, and checks that every score stays the same."""
 import json, os, pathlib, select, shutil, signal, subprocess, time
+from model_files import chain, write_model
 from processes import library_of
 
 EXAMPLES = pathlib.Path(__file__).resolve().parent.parent / "examples"
@@ -34,21 +35,6 @@ def expect_every_model():
         expect_scores(model)
 
 
-def slow_model(depth):
-    """One long chain of splits, all of which a row of large numbers goes down."""
-    fields = {
-        "num_leaves": [depth + 1],
-        "split_feature": [0] * depth,
-        "threshold": range(depth),
-        "decision_type": [8] * depth,
-        "left_child": [~leaf for leaf in range(depth)],
-        "right_child": [*range(1, depth), ~depth],
-        "leaf_value": range(depth + 1),
-    }
-    lines = [f"{name}={' '.join(map(str, values))}" for name, values in fields.items()]
-    return credit.partition("Tree=0")[0] + "\n".join(["Tree=0", *lines, "end of trees"])
-
-
 def cpu_seconds(pid):
     user, system = pathlib.Path(f"/proc/{pid}/stat").read_text().rpartition(")")[2].split()[11:13]
     return (int(user) + int(system)) / os.sysconf("SC_CLK_TCK")
@@ -75,10 +61,13 @@ def expect_failure():
 
 credit = (EXAMPLES / "credit.txt").read_text()
 pathlib.Path("credit.txt").write_text(credit)
-pathlib.Path("slow.txt").write_text(slow_model(50_000))
 premium = (EXAMPLES / "premium.txt").read_text()
 pathlib.Path("premium.txt").write_text(premium)
 os.mkfifo("other.txt")
+
+# A row of large numbers goes down all of this model's splits.
+write_model("slow.txt", 3, [chain(50_000, lambda n: (0, n, False, n), 50_000)], signs=[1, -1, 0])
+
 command = [os.environ["PROGRAM"], "serve", *SCORES]
 server = subprocess.Popen(command, stdin=subprocess.PIPE, stdout=subprocess.PIPE, text=True)
 

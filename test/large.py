@@ -1,27 +1,13 @@
 #!/usr/bin/env python3
 """Runs the built program on a large ensemble and batch, and on trees that are hard to check."""
 import gc, json, os, random, subprocess, time
+from model_files import Codes, Sparse, chain, write_model
 
 WIDTH = 50
 SIGNS = [1, -1] * 5 + [0] * (WIDTH - 10)
-REGION, BITS = 30, [1 << code for code in range(2000)]
+REGION = 30
 rng = random.Random(1)
 gc.disable()  # Collecting would take longer than building the deepest trees does.
-
-# A tree is a leaf's value, or (feature, threshold, whether missing goes left, left, right).
-# A categorical split has a set in place of its threshold, as a Codes. A split that takes zero as
-# missing has a Sparse.
-
-
-class Sparse(float):
-    """The threshold of a split that takes zero as missing."""
-
-
-class Codes(int):
-    """A set of codes, with a bit for each."""
-
-    def words(self):
-        return [self >> start & 0xFFFFFFFF for start in range(0, self.bit_length(), 32)]
 
 
 def grow(leaves, low, high):
@@ -42,12 +28,19 @@ def steps(feature, low, high, leaf):
     return (feature, middle - 0.5, True, steps(feature, low, middle, leaf), steps(feature, middle, high, leaf))
 
 
-def chain(depth, feature, last):
-    """Rises by one at each whole value of a feature, and then goes on to the tree `last`."""
-    tree = last
-    for n in reversed(range(depth)):
-        tree = (feature, n + 0.5, True, float(n), tree)
-    return tree
+def rising(feature):
+    """The links of a chain that rises by one at each whole value of a feature."""
+    return lambda n: (feature, n + 0.5, True, float(n))
+
+
+def by_code(n):
+    """A link of a chain that sets one code after another apart."""
+    return (REGION, Codes([n % 64]), False, 0.0)
+
+
+def by_zero(n):
+    """A link of a chain that sends zero on, past the numbers on both sides of it."""
+    return (20, Sparse(n + 0.5), False, 0.0)
 
 
 def regions(shares, codes, last):
@@ -56,7 +49,7 @@ def regions(shares, codes, last):
         return last
     left, right = codes[: len(codes) // 2], codes[len(codes) // 2 :]
     below = [regions(count, part, last) for count, part in [(shares // 2, left), (shares - shares // 2, right)]]
-    return (REGION, Codes(sum(BITS[code] for code in left)), False, *below)
+    return (REGION, Codes(left), False, *below)
 
 
 def value(tree, row):
@@ -65,52 +58,14 @@ def value(tree, row):
         if row[feature] is None or (isinstance(threshold, Sparse) and row[feature] == 0):
             tree = left if missing_goes_left else right
         elif isinstance(threshold, Codes):
-            tree = left if threshold >> row[feature] & 1 else right
+            tree = left if row[feature] in threshold else right
         else:
             tree = left if row[feature] <= threshold else right
     return tree
 
 
-def tree_lines(tree):
-    splits, leaves, pending = [], [], [(tree, [0], 0)]
-    boundaries, words = [0], []
-    while pending:
-        node, parent, slot = pending.pop()
-        if isinstance(node, tuple):
-            parent[slot] = len(splits)
-            splits.append([node[0], node[1], 10 if node[2] else 8, None, None])
-            if isinstance(node[1], Sparse):
-                splits[-1][2] -= 4
-            if isinstance(node[1], Codes):
-                splits[-1][1:3] = len(boundaries) - 1, 9
-                words += node[1].words()
-                boundaries.append(len(words))
-            pending += [(node[4], splits[-1], 4), (node[3], splits[-1], 3)]
-        else:
-            parent[slot] = ~len(leaves)
-            leaves.append(node)
-    names = ["split_feature", "threshold", "decision_type", "left_child", "right_child"]
-    fields = [*zip(names, zip(*splits)), ("leaf_value", leaves), ("num_leaves", [len(leaves)])]
-    if words:
-        fields += [("num_cat", [len(boundaries) - 1]), ("cat_boundaries", boundaries), ("cat_threshold", words)]
-    return [field_line(*field) for field in fields]
-
-
-def field_line(name, values):
-    return f"{name}={' '.join(map(str, values))}"
-
-
 def run(title, command, trees, input="", labels=None):
-    lines = ["tree", "version=v4", "num_class=1", "num_tree_per_iteration=1", f"max_feature_idx={WIDTH - 1}"]
-    lines += [field_line("feature_names", (f"f{n}" for n in range(WIDTH)))]
-    lines += [field_line("monotone_constraints", SIGNS)]
-    written = {}  # A tree that's repeated is only written out once, which is much quicker.
-    for number, tree in enumerate(trees):
-        if id(tree) not in written:
-            written[id(tree)] = tree_lines(tree)
-        lines += [f"Tree={number}", *written[id(tree)]]
-    with open("m", "w") as file:
-        file.write("\n".join(lines + ["end of trees", f"pandas_categorical:{json.dumps(labels)}"]))
+    write_model("m", WIDTH, trees, SIGNS, labels)
     start = time.monotonic()
     done = subprocess.run([os.environ["PROGRAM"], command, "m"], input=input, capture_output=True, text=True, timeout=120)
     print(f"{title}: {time.monotonic() - start:.2f} s")
@@ -143,19 +98,20 @@ grid = steps(0, 0, 512, lambda a: steps(20, 0, 256, lambda b: a + 1000.0 * b))
 expect_verdict("a tree of 131,072 leaves", [grid], "accepted")
 
 # The check has to reach the bottom of these: from the root, and on either side of a split.
-expect_verdict("the deepest tree", [chain(131_071, 0, 131_069.5)], "refused: tree 0, split 131070,")
-expect_verdict("deep before a split", [(0, 0.0, True, chain(131_070, 20, 2e6), 1e6)], "refused: tree 0, split 0,")
-expect_verdict("deep after a split", [(0, 0.0, True, 0.0, chain(131_070, 20, -1.0))], "refused: tree 0, split 0,")
+expect_verdict("the deepest tree", [chain(131_071, rising(0), 131_069.5)], "refused: tree 0, split 131070,")
+expect_verdict("deep before a split", [(0, 0.0, True, chain(131_070, rising(20), 2e6), 1e6)], "refused: tree 0, split 0,")
+expect_verdict("deep after a split", [(0, 0.0, True, 0.0, chain(131_070, rising(20), -1.0))], "refused: tree 0, split 0,")
 
 # A deeper tree could overflow the check's stack, and take the other models down with it.
 for leaves in [131_073, 3_000_000]:
-    too_deep = chain(leaves - 1, 0, float(leaves))
+    too_deep = chain(leaves - 1, rising(0), float(leaves))
     expect_verdict(f"a chain of {leaves:,} leaves", [too_deep], f"refused: tree 0: it has {leaves} leaves, but")
 
 
 def priced_by_region():
     """Rises with feature 0 for every row, but the leaves overlap, so they're compared in pairs."""
-    cheap = Codes(rng.getrandbits(2000))
+    bits = rng.getrandbits(2000)
+    cheap = Codes(code for code in range(2000) if bits >> code & 1)
     before = regions(64, rng.sample(range(2000), 2000), (REGION, cheap, False, 0.0, 2.0))
     after = regions(63, rng.sample(range(2000), 2000), (REGION, cheap, False, 1.0, 3.0))
     return (0, rng.random(), True, before, after)
@@ -176,18 +132,10 @@ for row, score in zip(rows[:200], scores):
     assert score == sum(value(tree, row) for tree in trees)
 
 
-def code_chain(depth, last):
-    """Sets one code after another apart, and then goes on to the tree `last`."""
-    tree = last
-    for n in reversed(range(depth)):
-        tree = (REGION, Codes(BITS[n % 64]), False, 0.0, tree)
-    return tree
-
-
 # The check has to reach the bottom of chains of sets, too.
-expect_verdict("the deepest sets", [code_chain(131_070, (0, 0.0, True, 1.0, 0.0))], "refused: tree 0, split 131070,")
-expect_verdict("sets before a split", [(0, 0.0, True, code_chain(131_070, 2.0), 1.0)], "refused: tree 0, split 0,")
-expect_verdict("sets after a split", [(0, 0.0, True, 0.0, code_chain(131_070, -1.0))], "refused: tree 0, split 0,")
+expect_verdict("the deepest sets", [chain(131_070, by_code, (0, 0.0, True, 1.0, 0.0))], "refused: tree 0, split 131070,")
+expect_verdict("sets before a split", [(0, 0.0, True, chain(131_070, by_code, 2.0), 1.0)], "refused: tree 0, split 0,")
+expect_verdict("sets after a split", [(0, 0.0, True, 0.0, chain(131_070, by_code, -1.0))], "refused: tree 0, split 0,")
 
 
 def sparse(tree):
@@ -209,16 +157,8 @@ for row, score in zip(rows[:200], scores):
 expect_verdict("131,072 leaves that take zero as missing", [sparse(grid)], "accepted")
 
 
-def zero_chain(depth, last):
-    """Sends zero on to the tree `last`, past the numbers on both sides of it."""
-    tree = last
-    for n in reversed(range(depth)):
-        tree = (20, Sparse(n + 0.5), False, 0.0, tree)
-    return tree
-
-
 # The check has to reach the bottom of these chains, too.
 from_zero = (0, Sparse(5), False, 0.0, 1.0)
-expect_verdict("the deepest zeros", [zero_chain(131_070, from_zero)], "refused: tree 0, split 131070,")
-expect_verdict("zeros before a split", [(0, 0.0, True, zero_chain(131_070, 2.0), 1.0)], "refused: tree 0, split 0,")
-expect_verdict("zeros after a split", [(0, 0.0, True, 0.0, zero_chain(131_070, -1.0))], "refused: tree 0, split 0,")
+expect_verdict("the deepest zeros", [chain(131_070, by_zero, from_zero)], "refused: tree 0, split 131070,")
+expect_verdict("zeros before a split", [(0, 0.0, True, chain(131_070, by_zero, 2.0), 1.0)], "refused: tree 0, split 0,")
+expect_verdict("zeros after a split", [(0, 0.0, True, 0.0, chain(131_070, by_zero, -1.0))], "refused: tree 0, split 0,")

@@ -1,23 +1,12 @@
 #!/usr/bin/env python3
 """Checks that features which no split uses add little to the time that a model takes to load."""
 import os, random, subprocess, time
+from model_files import Codes, write_model
 
 
 def stump(feature, code=None):
     """A tree of one split, by a set of one code, or else by a threshold."""
-    lines = f"num_leaves=2\nsplit_feature={feature}\nthreshold=0\nleft_child=-1\nright_child=-2\nleaf_value=1 2\n"
-    if code is None:
-        return lines + "decision_type=8\n"
-    words = "0 " * (code // 32) + str(1 << code % 32)
-    return lines + f"decision_type=1\nnum_cat=1\ncat_boundaries=0 {code // 32 + 1}\ncat_threshold={words}\n"
-
-
-def write_model(width, trees):
-    with open("m", "w") as file:
-        file.write(f"tree\nversion=v4\nnum_class=1\nnum_tree_per_iteration=1\nmax_feature_idx={width - 1}\n")
-        file.write(f"feature_names={' '.join(f'f{n}' for n in range(width))}\n")
-        file.writelines(f"Tree={number}\n{tree}" for number, tree in enumerate(trees))
-        file.write("end of trees\n")
+    return (feature, 0 if code is None else Codes([code]), False, 1, 2)
 
 
 def run(command, input=""):
@@ -28,7 +17,7 @@ def run(command, input=""):
 
 def load_seconds(width, trees):
     """The best of three, since other scripts run beside this one."""
-    write_model(width, trees)
+    write_model("m", width, trees)
     times = []
     for _ in range(3):
         start = time.monotonic()
