@@ -1,4 +1,5 @@
-// Models that have passed the check. Only this module may call the library.
+// Loads and scores models, which only exist once they've passed the check. Only this module may
+// call the library.
 part score_proofs
 
 import reopen
@@ -9,8 +10,8 @@ import ./forest { Forest, value_from }
 import ./library { Ensemble, Library }
 import ./misuse
 import ./monotone
-import ./trial_rows
 import ./retries { LibraryDown, despite_crashes, max_attempts, try_once }
+import ./trial_rows
 import ./violations { Violation }
 
 pub type Model {

@@ -1,12 +1,12 @@
 // Checks that each tree of a forest is monotone in the declared features.
 //
 // A tree breaks a constraint if two rows differ only in that feature, and the better row reaches
-// the lower leaf. Those rows part at a split on the feature. So at each such split, the check
+// the lower leaf. Those rows diverge at a split on the feature. So at each such split, the check
 // compares the leaves on one side with those on the other that the same row could move to.
 // Comparing every leaf with every other would refuse trees that are monotone.
 //
-// A zero is a number to the caller even where a split takes it as missing. So rows can also part
-// there by moving to or from zero, without crossing the threshold.
+// A zero is a number to the caller even where a split takes it as missing. So rows can also
+// diverge there by moving to or from zero, without crossing the threshold.
 import ./forest {
   Feature, Forest, Split, Tree, differs_only_in, improves, is_well_formed, value_from,
 }

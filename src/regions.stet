@@ -72,8 +72,8 @@ fn Range.zeros(self) -> Range {
 }
 
 // The values that a numeric feature can have on the way to a node. A split that takes zero as
-// missing parts the zeros from their neighbors. Below one, `for_zeros` says which zeros are left,
-// and `range` only speaks for the other values.
+// missing sets the zeros apart from their neighbors. Below one, `for_zeros` says which zeros are
+// left, and `range` only speaks for the other values.
 pub data Numbers { range: Range, for_zeros: Range? = none }
 
 pub spec fn Numbers.has(self, cell: F64) -> Bool {

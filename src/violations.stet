@@ -17,7 +17,7 @@ pub spec fn Move.describes(self, split: Split, from: F64, to: F64) -> Bool {
 // `after`.
 pub data Violation { tree: Size, split: Size, feature: Size, move: Move, before: F64, after: F64 }
 
-// Whether two rows go down together from the node `at` to the split `fork`, and part there.
+// Whether two rows go down together from the node `at` to the split `fork`, and diverge there.
 spec fn diverge_at(tree: Tree, at: Int, row: [F64], other: [F64], fork: Int) -> Bool {
   decreases tree.nodes.size - at
 
